@@ -1,0 +1,24 @@
+// A small site that the other modules' tests share.
+import time
+import ./site { Site }
+
+pub const site_json = """
+  \{
+    "shared_accounts": ["admin", "root"],
+    "hosts": \{ "gate": ["10.0.0.1"], "app": ["10.0.0.2"], "db": ["10.0.0.3"] },
+    "people": \{
+      "Ann": \{ "accounts": ["ann"], "keys": ["key-ann"] },
+      "Bob": \{ "accounts": ["bob"], "keys": ["key-bob"] },
+      "Cy": \{ "accounts": ["cy"] }
+    }
+  }
+  """
+
+pub fn sample_site() -> Site {
+  site.parse(site_json) catch e { panic("{e.reason}") }
+}
+
+// The tests' logs give a time as the number of minutes after 22:00.
+pub fn minute(count: Int) -> Moment {
+  (time.parse("2027-01-04T22:00:00Z") else panic("it's a time")) + 1m * count
+}

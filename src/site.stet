@@ -1,0 +1,90 @@
+// What the security team knows about its own servers and staff.
+import addr { Addr }
+import json { Json }
+
+pub data BadSite { reason: Text }
+
+data Credentials { accounts: List<Text> = [], keys: List<Text> = [] }
+
+data SiteFile {
+  shared_accounts: List<Text>,
+  hosts: Map<Text, List<Addr>>,
+  people: Map<Text, Credentials>,
+}
+
+SiteFile is Json
+
+pub type Site {
+  pub readonly shared_accounts: List<Text>,
+  hosts: Map<Text, List<Addr>>,
+  addresses: Set<Addr>,
+  people: Set<Text>,
+  account_owners: Map<Text, Text>,
+  key_owners: Map<Text, Text>,
+}
+
+pub fn parse(text: Str) -> Site {
+  file = json.decode_strict<SiteFile>(text) catch e { fail BadSite { reason: "{e}" } }
+  if file.shared_accounts.is_empty() { fail BadSite { reason: "shared_accounts is empty" } }
+
+  var hosts = Map<Text, List<Addr>>(), addresses = Set<Addr>()
+  for host, listed in file.hosts {
+    unmapped = listed.map(address => address.unmapped())
+    addresses.extend(unmapped)
+    hosts[host] = unmapped
+  }
+
+  var account_owners = Map<Text, Text>(), key_owners = Map<Text, Text>()
+  for person, credentials in file.people {
+    for account in credentials.accounts {
+      if file.shared_accounts.has(account) {
+        fail BadSite { reason: "{account} is a shared account, so it can't belong to {person}" }
+      }
+
+      set_owner(edit account_owners, account, person)
+    }
+
+    for key in credentials.keys { set_owner(edit key_owners, key, person) }
+  }
+
+  people = Set.of(file.people.keys())
+  Site {
+    shared_accounts: file.shared_accounts,
+    hosts,
+    addresses,
+    people,
+    account_owners,
+    key_owners,
+  }
+}
+
+fn set_owner(edit owners: Map<Text, Text>, credential: Str, person: Str) {
+  owner = owners.get_or_insert(credential, person)
+  if owner != person {
+    fail BadSite { reason: "{credential} belongs to both {owner} and {person}" }
+  }
+}
+
+pub fn Site.has_host(self, host: Str) -> Bool { @hosts.has(host) }
+
+pub fn Site.has_person(self, person: Str) -> Bool { @people.has(person) }
+
+pub fn is_loopback(address: Addr) -> Bool { address.scope() is :loopback }
+
+pub fn Site.host_has_address(self, host: Str, address: Addr) -> Bool {
+  is_loopback(address) or (@hosts.get(host) is some(listed) and listed.has(address))
+}
+
+// A sign-in from one of the site's own addresses is a hop, which has to be followed further back.
+pub fn Site.is_inside(self, address: Addr) -> Bool {
+  is_loopback(address) or @addresses.has(address)
+}
+
+// The people whom a sign-in's credentials name. There are two if one's key opened another's
+// account.
+pub fn Site.owners(self, account: Str, key: Text?) -> List<Text> {
+  var owners = List<Text>()
+  if @account_owners.get(account) is some(owner) { owners.push(owner) }
+  if key is some(used) and @key_owners.get(used) is some(owner) { owners.push_unique(owner) }
+  owners
+}

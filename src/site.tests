@@ -1,0 +1,39 @@
+import ./sample { sample_site, site_json }
+
+fn address(text: Str) -> Addr { addr.parse(text) else panic("it's an address") }
+
+fn refusal(old_text: Str, new_text: Str) -> Text {
+  _ = parse(site_json.replace(old_text, new_text)) catch e { return e.reason }
+  "accepted"
+}
+
+test "an account or a key names its owner" {
+  sample = sample_site()
+  expect sample.owners("ann", none) == ["Ann"]
+  expect sample.owners("ann", "key-ann") == ["Ann"]
+  expect sample.owners("admin", "key-bob") == ["Bob"]
+  expect sample.owners("ann", "key-bob") == ["Ann", "Bob"]
+  expect sample.owners("admin", "unlisted").is_empty()
+}
+
+test "listed and loopback addresses are inside the site" {
+  sample = sample_site()
+  expect sample.is_inside(address(each("10.0.0.2", "127.0.0.1", "::1")))
+  expect not sample.is_inside(address("10.0.0.4"))
+  expect sample.host_has_address("db", address("10.0.0.3"))
+  expect not sample.host_has_address("db", address("10.0.0.2"))
+}
+
+test "a credential that could name the wrong person is refused" {
+  expect refusal(`["cy"]`, `["ann"]`) == "ann belongs to both Ann and Cy"
+  expect refusal("key-bob", "key-ann") == "key-ann belongs to both Ann and Bob"
+  expect refusal(`["cy"]`, `["root"]`) == "root is a shared account, so it can't belong to Cy"
+}
+
+test "a mistake in the file is refused" {
+  expect refusal(`["admin", "root"]`, "[]") == "shared_accounts is empty"
+  expect refusal(`"keys"`, `"key"`).contains("key")
+  expect refusal("10.0.0.3", "10.0.0").contains("line 3\": must be an IP address")
+  expect refusal(`"Cy"`, `"Ann"`).contains("appears twice")
+  expect refusal(`"app"`, `"db"`).contains("appears twice")
+}
