@@ -1,0 +1,42 @@
+import ./sample { sample_site }
+
+fn refusal(contents: Str) -> Text {
+  _ = parse("log", contents, sample_site()) catch e { return "{e.source}: {e.reason}" }
+  "accepted"
+}
+
+// Each log is a list of lines that begin with a second. Returns where the merged records came from.
+fn merged(logs: [List<Text>]) -> Text {
+  var parsed = List<List<Record>>()
+  for index, lines in logs {
+    contents = lines.map(line => "2027-01-04T22:00:0{line}").join("\n")
+    parsed.push(parse(["a", "b"][index], contents, sample_site()))
+  }
+
+  merge(parsed).map(record => "{record.source}").join(" ")
+}
+
+test "a bad line is refused with its number" {
+  expect refusal("\u{feff}# note\r\n\r\n2027-01-04T22:00:00Z db boot\r\n") == "accepted"
+  expect refusal("# note\n\n2027-01-04T22:00:00Z db end") == "log:3: session= is missing"
+}
+
+test "a record has to agree with the site file" {
+  at = "2027-01-04T22:00:00Z"
+  expect refusal("{at} db.example boot") == "log:1: the site file has no host db.example"
+  expect refusal("{at} db connect session=1 from=10.0.0.9:4000 to=10.0.0.1:22")
+    == "log:1: the site file doesn't give db the address 10.0.0.9"
+  expect refusal("{at} db login session=1 account=ann from=10.0.0.3:4000 to=10.0.0.1:22")
+    == "log:1: the site file doesn't give db the address 10.0.0.1"
+}
+
+test "records are merged by time, and ties keep their order" {
+  expect merged([["5Z db boot", "2Z db end session=2"], ["2Z db end session=1", "1Z db boot"]])
+    == "b:2 a:2 b:1 a:1"
+}
+
+test "a record that two exports share counts once, and one that a log repeats counts twice" {
+  action = "1Z db action session=1 account=admin command=ls"
+  expect merged([[action, action], [action, action, action]]) == "a:1 a:2 b:3"
+  expect merged([["1Z db boot"], ["1Z app boot", "2Z db boot"]]) == "a:1 b:1 b:2"
+}
