@@ -1,5 +1,8 @@
 // A small site that the other modules' tests share.
 import time
+import ./linking
+import ./links { Evidence }
+import ./logs
 import ./site { Site }
 
 pub const site_json = """
@@ -21,4 +24,18 @@ pub fn sample_site() -> Site {
 // The tests' logs give a time as the number of minutes after 22:00.
 pub fn minute(count: Int) -> Moment {
   (time.parse("2027-01-04T22:00:00Z") else panic("it's a time")) + 1m * count
+}
+
+pub fn with_times(log: Str) -> Text {
+  lines = log.lines().map(line => {
+    (count, rest) = line.cut(' ')
+    "{minute(count.to_int() else panic("a line begins with a minute"))} {rest else ""}\n"
+  })
+
+  lines.join("")
+}
+
+pub fn evidence_of(log: Str) -> Evidence {
+  parsed = logs.parse("log", with_times(log), sample_site()) catch e { panic("{e.reason}") }
+  linking.link(logs.merge([parsed]), sample_site())
 }

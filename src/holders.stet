@@ -1,0 +1,34 @@
+// Tracks which link held a reusable name, such as a session's id or a port, at each time.
+import ./links { Ending, Link, LinkId }
+
+// A name's links are in order of time, and each ends no later than the next begins.
+pub type Holders<K: Key> { by_name: Map<K, List<LinkId>> = Map() }
+
+pub fn Holders.new<K: Key>() -> Holders<K> { Holders<K> {} }
+
+// Adds a link, which can't start before any that the name has had. Only one link has a name at a
+// time, so this ends the last one if its own end was never logged.
+pub fn Holders.open<K: Key + Copy>(edit self, edit all: List<Link>, name: K, take link: Link) {
+  from name
+
+  _ = @close(edit all, name, Ending { at: link.start, source: link.source, is_logged: false })
+  @by_name.get_or_insert(name, []).push(all.size)
+  all.push(link)
+}
+
+// Returns false if no link with that name was open.
+pub fn Holders.close<K: Key>(self, edit all: [Link], name: K, ending: Ending) -> Bool {
+  id = @latest(name) else return false
+  if all[id].end is not none { return false }
+  all[id].end = ending
+  true
+}
+
+pub fn Holders.latest<K: Key>(self, name: K) -> LinkId? { (try @by_name.get(name)).last() }
+
+pub fn Holders.live_at<K: Key>(self, all: [Link], name: K, at: Moment) -> List<LinkId> {
+  ids = @by_name.get(name) else return []
+  first = ids.partition_point(id => all[id].end is some(end) and end.at < at)
+  after_last = ids.partition_point(id => all[id].start <= at)
+  ids[first..after_last]
+}

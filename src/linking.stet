@@ -1,0 +1,106 @@
+// Turns a history of records into links. The first pass finds when each one began and ended, and
+// the second finds what each was opened from. They're separate because records with equal times
+// come in any order, so a link may be listed before the one that it leads back to.
+import ./holders { Holders }
+import ./links { Action, Ending, Evidence, Kind, Link, LinkId }
+import ./records { Record, SignIn }
+import ./site { Site }
+
+data SessionName { host: Text, id: Text }
+
+type Linker {
+  links: List<Link> = [],
+  sessions: Holders<SessionName> = Holders.new(),
+  since_boot: Map<Text, List<LinkId>> = Map(),
+}
+
+// `history` has to be in order of time.
+pub fn link(history: [Record], known: Site) -> Evidence {
+  var linker = Linker {}
+  for instant in history.chunks_by(record => record.at) { linker.add_instant(instant) }
+  for id in 0..linker.links.size { linker.find_upstream(id, known) }
+
+  actions = history.filter_map(record => linker.privileged_action(record, known))
+  Evidence { links: take linker.links, actions }
+}
+
+// A boot goes first, so that it doesn't end a job that starts with the host.
+fn Linker.add_instant(edit self, instant: [Record]) {
+  for record in instant {
+    if record.event is :boot { @end_all_on_host(record) }
+  }
+
+  for record in instant { @add(record) }
+}
+
+fn Linker.add(edit self, record: Record) {
+  match record.event {
+    :sign_in(id, sign_in) => @open_session(new_link(record, id, :sign_in(sign_in)))
+    :switch(id, parent, account) => @open_session(new_link(record, id, :switch(parent, account)))
+    :scheduled(id, job) => @open_session(new_link(record, id, :scheduled(job)))
+    // A session that began before the logs do has nothing to end.
+    :end(id) =>
+      _ = @sessions.close(edit @links, SessionName { host: record.host, id }, logged_end(record))
+    else => {}
+  }
+}
+
+fn new_link(record: Record, session: Str, take kind: Kind) -> Link {
+  Link { host: record.host, session, kind, start: record.at, source: record.source }
+}
+
+fn logged_end(record: Record) -> Ending {
+  Ending { at: record.at, source: record.source, is_logged: true }
+}
+
+fn Linker.open_session(edit self, take session: Link) {
+  name = SessionName { host: session.host, id: session.session }
+  @since_boot.get_or_insert(session.host, []).push(@links.size)
+  @sessions.open(edit @links, name, session)
+}
+
+fn Linker.end_all_on_host(edit self, boot: Record) {
+  for id in @since_boot.swap_remove(boot.host) else [] {
+    if @links[id].end is none {
+      @links[id].end = Ending { at: boot.at, source: boot.source, is_logged: false }
+    }
+  }
+}
+
+fn Linker.sessions_at(self, host: Str, id: Str, at: Moment) -> List<LinkId> {
+  @sessions.live_at(@links, SessionName { host, id }, at)
+}
+
+// A link is tied to what it was opened from at its start, so a later holder of the same id or port
+// never inherits it.
+fn Linker.find_upstream(edit self, id: LinkId, known: Site) {
+  match @links[id].kind {
+    :sign_in(sign_in) => @find_origin(id, sign_in, known)
+    :switch(parent, _) => @find_parent(id, parent)
+    :scheduled(job) => @links[id].authors = [:scheduled_job(job)]
+  }
+}
+
+fn Linker.find_parent(edit self, id: LinkId, parent: Str) {
+  parents = @sessions_at(@links[id].host, parent, @links[id].start).filter(found => found != id)
+  if parents.is_empty() { @links[id].gap = :no_parent }
+  @links[id].upstream = parents
+}
+
+fn Linker.find_origin(edit self, id: LinkId, sign_in: SignIn, known: Site) {
+  edit signed_in = @links[id]
+  signed_in.authors = known.owners(sign_in.account, sign_in.key).map(name => :person(name))
+  if sign_in.route is some(route) and known.is_inside(route.from.address) {
+    signed_in.gap = :no_connection
+  } else if signed_in.authors.is_empty() {
+    signed_in.gap = :unknown_credential
+  }
+}
+
+fn Linker.privileged_action(self, record: Record, known: Site) -> Action? {
+  :action(session, account, command) = record.event else return none
+  if not known.shared_accounts.has(account) { return none }
+
+  sessions = @sessions_at(record.host, session, record.at)
+  Action { at: record.at, host: record.host, account, command, source: record.source, sessions }
+}
