@@ -1,5 +1,6 @@
 // A small site that the other modules' tests share.
 import time
+import ./chains
 import ./linking
 import ./links { Evidence }
 import ./logs
@@ -38,4 +39,19 @@ pub fn with_times(log: Str) -> Text {
 pub fn evidence_of(log: Str) -> Evidence {
   parsed = logs.parse("log", with_times(log), sample_site()) catch e { panic("{e.reason}") }
   linking.link(logs.merge([parsed]), sample_site())
+}
+
+// Says who is behind each action: its candidates, and then the gap in its chain if there is one.
+pub fn authors_in(log: Str) -> List<Text> {
+  evidence = evidence_of(log)
+  evidence.actions.map(action => {
+    attribution = chains.attribute(evidence.links, action)
+    var words = attribution.candidates.map(author => match author {
+      :person(name) => "{name}"
+      :scheduled_job(name) => "job:{name}"
+    })
+
+    if attribution.gap is some(gap) { words.push("({gap.name})") }
+    words.join(" ")
+  })
 }

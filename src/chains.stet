@@ -1,0 +1,55 @@
+// Follows an action back through the links that were live when it ran.
+import ./links { Action, Author, Gap, Link, LinkId }
+
+// `supports` is the position of the earlier step that leads back to this one. It's none for the
+// action's own session.
+pub data Step { link: LinkId, supports: Size? }
+
+// Returns each link that the action could have been driven through, once, depth first.
+pub fn follow(all: [Link], action: Action) -> List<Step> {
+  var chain = List<Step>(), seen = Set<LinkId>(), waiting = List<Step>()
+  push_live(edit waiting, all, action.sessions, action.at, none)
+  while waiting.pop() is some(step) {
+    // A terminal can be attached from a session that was opened inside it, which makes a loop.
+    if seen.has(step.link) { continue }
+    seen.add(step.link)
+    push_live(edit waiting, all, all[step.link].upstream, action.at, chain.size)
+    chain.push(step)
+  }
+
+  chain
+}
+
+// Pushes them in reverse, so that the first is popped first.
+fn push_live(edit waiting: List<Step>, all: [Link], ids: [LinkId], at: Moment, supports: Size?) {
+  for id in reverse ids {
+    if all[id].is_live(at) { waiting.push(Step { link: id, supports }) }
+  }
+}
+
+// Why this link can't be followed all the way back at that time, if it can't.
+pub fn gap_behind(all: [Link], id: LinkId, at: Moment) -> Gap? {
+  link = all[id]
+  if link.gap is some(gap) { return gap }
+  if link.upstream.all(behind => all[behind].is_live(at)) { none } else { :upstream_ended }
+}
+
+// Everyone who may have been behind an action. If there's a gap, someone else may have been too.
+pub data Attribution { chain: List<Step>, candidates: List<Author>, gap: Gap? }
+
+pub fn attribute(all: [Link], action: Action) -> Attribution {
+  chain = follow(all, action)
+  var candidates = List<Author>(), gap: Gap? = none
+  for step in chain {
+    for author in all[step.link].authors { candidates.push_unique(author) }
+    if gap is none { gap = gap_behind(all, step.link, action.at) }
+  }
+
+  if chain.is_empty() { gap = :no_session }
+  Attribution { chain, candidates, gap }
+}
+
+// The author is established only if the chain is whole and leads to nobody else.
+pub fn Attribution.author(self) -> Author? {
+  if @gap is none and @candidates.size == 1 { @candidates[0] } else { none }
+}

@@ -1,0 +1,60 @@
+import ./sample { authors_in, evidence_of }
+
+test "a chain leads through each switch to the sign-in, and to nobody else who was signed in" {
+  log = """
+    1 db console session=1 account=ann
+    1 db console session=2 account=bob
+    2 db switch session=3 parent=1 account=bob
+    3 db switch session=4 parent=3 account=admin
+    4 db action session=4 account=admin command=x
+    """
+  expect authors_in(log) == ["Ann"]
+
+  evidence = evidence_of(log)
+  expect follow(evidence.links, evidence.actions[0]).map(step => (step.link, step.supports else -1))
+    == [(3, -1), (2, 0), (0, 1)]
+}
+
+test "being the only one signed in isn't enough" {
+  log = """
+    1 db console session=1 account=ann
+    2 db action session=9 account=admin command=x
+    3 db console session=2 account=admin
+    4 db action session=2 account=admin command=x
+    """
+  expect authors_in(log) == ["(no_session)", "(unknown_credential)"]
+}
+
+test "a sign-in from outside is named by its account and its key" {
+  log = """
+    1 db login session=1 account=admin key=key-ann from=192.0.2.1:4000 to=10.0.0.3:22
+    1 db login session=2 account=ann key=key-bob from=192.0.2.1:4001 to=10.0.0.3:22
+    1 db login session=3 account=admin from=192.0.2.1:4002 to=10.0.0.3:22
+    2 db action session=1 account=admin command=x
+    2 db action session=2 account=root command=x
+    2 db action session=3 account=admin command=x
+    """
+  expect authors_in(log) == ["Ann", "Ann Bob", "(unknown_credential)"]
+}
+
+test "a shell that outlives its sign-in belongs to nobody, even when the id is reused" {
+  log = """
+    1 db console session=1 account=ann
+    2 db switch session=2 parent=1 account=admin
+    3 db end session=1
+    3 db action session=2 account=admin command=last
+    4 db console session=1 account=bob
+    5 db action session=2 account=admin command=orphaned
+    """
+  expect authors_in(log) == ["Ann", "(upstream_ended)"]
+}
+
+test "a scheduled job under a person's account isn't that person" {
+  log = """
+    1 db console session=1 account=ann
+    2 db scheduled session=2 job=backup
+    2 db switch session=3 parent=2 account=ann
+    3 db action session=3 account=root command=x
+    """
+  expect authors_in(log) == ["job:backup"]
+}
