@@ -8,9 +8,12 @@ pub fn Holders.new<K: Key>() -> Holders<K> { Holders<K> {} }
 
 // Adds a link, which can't start before any that the name has had. Only one link has a name at a
 // time, so this ends the last one if its own end was never logged.
-pub fn Holders.open<K: Key + Copy>(edit self, edit all: List<Link>, name: K, take link: Link) {
-  from name
-
+pub fn Holders.open<K: Key + Copy + Owned>(
+  edit self,
+  edit all: List<Link>,
+  name: K,
+  take link: Link,
+) {
   _ = @close(edit all, name, Ending { at: link.start, source: link.source, is_logged: false })
   @by_name.get_or_insert(name, []).push(all.size)
   all.push(link)

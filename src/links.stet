@@ -1,5 +1,5 @@
 // What the logs show, as links: things that were live for a while, and led back to other links.
-import ./records { SignIn, Source }
+import ./records { Route, SignIn, Source }
 
 pub type Author = person(Text) | scheduled_job(Text)
 
@@ -12,7 +12,11 @@ pub table Gap        | explanation: Str {
   upstream_ended     | "what it was opened from had already ended"
 }
 
-pub type Kind = sign_in(SignIn) | switch(parent: Text, account: Text) | scheduled(job: Text)
+pub type Kind =
+  | sign_in(SignIn)
+  | switch(parent: Text, account: Text)
+  | scheduled(job: Text)
+  | connection(Route)
 
 // If `is_logged` is false, the link's own end is missing, and `source` is a record that it can't
 // have outlived, such as a reboot or the next use of its id.
@@ -23,7 +27,7 @@ pub type LinkId = Size
 
 pub data Link {
   host: Text,
-  session: Text,
+  session: Text,  // its own id, or for a connection, that of the session which made it
   kind: Kind,
   start: Moment,
   source: Source,
