@@ -1,12 +1,11 @@
 // Turns a history of records into links. The first pass finds when each one began and ended, and
 // the second finds what each was opened from. They're separate because records with equal times
 // come in any order, so a link may be listed before the one that it leads back to.
+import ./attachments
 import ./holders { Holders }
-import ./links { Action, Ending, Evidence, Kind, Link, LinkId }
+import ./links { Action, Ending, Evidence, Link, LinkId, SessionName }
 import ./records { Record, Route, SignIn }
 import ./site { Site }
-
-data SessionName { host: Text, id: Text }
 
 // Every host has the same loopback addresses, so a route between those is named with its host.
 data RouteName { route: Route, loopback_host: Text? }
@@ -29,6 +28,7 @@ pub fn link(history: [Record], known: Site) -> Evidence {
   var linker = Linker {}
   for instant in history.chunks_by(record => record.at) { linker.add_instant(instant) }
   for id in 0..linker.links.size { linker.find_upstream(id, known) }
+  attachments.add(edit linker.links, linker.sessions, history)
 
   actions = history.filter_map(record => linker.privileged_action(record, known))
   Evidence { links: take linker.links, actions }
@@ -41,29 +41,32 @@ fn Linker.add_instant(edit self, instant: [Record]) {
   }
 
   for record in instant { @add(record) }
+  for record in instant {
+    if record.event is :attach(_, terminal) { @assume_terminal(record, terminal) }
+  }
 }
 
 fn Linker.add(edit self, record: Record) {
   match record.event {
-    :sign_in(id, sign_in) => @open_session(new_link(record, id, :sign_in(sign_in)))
-    :switch(id, parent, account) => @open_session(new_link(record, id, :switch(parent, account)))
-    :scheduled(id, job) => @open_session(new_link(record, id, :scheduled(job)))
+    :sign_in(id, sign_in) => @open_session(Link.new(record, id, :sign_in(sign_in)))
+    :switch(id, parent, account) => @open_session(Link.new(record, id, :switch(parent, account)))
+    :scheduled(id, job) => @open_session(Link.new(record, id, :scheduled(job)))
+    :terminal(id) => @open_session(Link.new(record, id, :terminal))
     // A session that began before the logs do has nothing to end.
     :end(id) =>
-      _ = @sessions.close(edit @links, SessionName { host: record.host, id }, logged_end(record))
-    :connect(id, route) => @open_connection(route, new_link(record, id, :connection(route)))
+      _ = @sessions.close(edit @links, SessionName { host: record.host, id }, Ending.logged(record))
+    :connect(id, route) => @open_connection(route, Link.new(record, id, :connection(route)))
     :disconnect(route) =>
-      _ = @connections.close(edit @links, route_name(record.host, route), logged_end(record))
-    else => {}
+      _ = @connections.close(edit @links, route_name(record.host, route), Ending.logged(record))
+    :attach(_, _) | :detach(_, _) | :action(_, _, _) | :boot => {}
   }
 }
 
-fn new_link(record: Record, session: Str, take kind: Kind) -> Link {
-  Link { host: record.host, session, kind, start: record.at, source: record.source }
-}
-
-fn logged_end(record: Record) -> Ending {
-  Ending { at: record.at, source: record.source, is_logged: true }
+// A terminal may have been left running since before the logs begin. Those who attach to it are
+// candidates, but there's no telling who else was still there.
+fn Linker.assume_terminal(edit self, attach: Record, id: Str) {
+  if not attachments.terminals_at(@links, @sessions, attach, id).is_empty() { return }
+  @open_session(Link { ..Link.new(attach, id, :terminal), gap: :start_not_logged })
 }
 
 fn Linker.open_session(edit self, take session: Link) {
@@ -98,6 +101,7 @@ fn Linker.find_upstream(edit self, id: LinkId, known: Site) {
     :switch(parent, _) => @find_parent(id, parent)
     :connection(_) => @find_parent(id, @links[id].session)
     :scheduled(job) => @links[id].authors = [:scheduled_job(job)]
+    :terminal | :attachment(_) => {}
   }
 }
 

@@ -1,5 +1,5 @@
 // What the logs show, as links: things that were live for a while, and led back to other links.
-import ./records { Route, SignIn, Source }
+import ./records { Record, Route, SignIn, Source }
 
 pub type Author = person(Text) | scheduled_job(Text)
 
@@ -10,6 +10,9 @@ pub table Gap        | explanation: Str {
   no_connection      | "it came from one of our servers, which logged no connection for it"
   unknown_credential | "neither the account nor the key belongs to a person"
   upstream_ended     | "what it was opened from had already ended"
+  unattended         | "nobody was attached to the terminal"
+  start_not_logged   | "its start isn't in the logs"
+  circular           | "the chain only leads back to itself"
 }
 
 pub type Kind =
@@ -17,17 +20,26 @@ pub type Kind =
   | switch(parent: Text, account: Text)
   | scheduled(job: Text)
   | connection(Route)
+  | terminal
+  | attachment(terminal: Text)
 
 // If `is_logged` is false, the link's own end is missing, and `source` is a record that it can't
 // have outlived, such as a reboot or the next use of its id.
 pub data Ending { at: Moment, source: Source, is_logged: Bool }
+
+pub fn Ending.logged(record: Record) -> Ending {
+  Ending { at: record.at, source: record.source, is_logged: true }
+}
+
+pub data SessionName { host: Text, id: Text }
 
 // A position in the list of all links.
 pub type LinkId = Size
 
 pub data Link {
   host: Text,
-  session: Text,  // its own id, or for a connection, that of the session which made it
+  // its own id, or for a connection or an attachment, that of the session which made it
+  session: Text,
   kind: Kind,
   start: Moment,
   source: Source,
@@ -35,6 +47,10 @@ pub data Link {
   upstream: List<LinkId> = [],  // the links that it could be driven from
   authors: List<Author> = [],   // those whom its own record names
   gap: Gap? = none,             // what's missing behind it, at any time
+}
+
+pub fn Link.new(record: Record, session: Str, take kind: Kind) -> Link {
+  Link { host: record.host, session, kind, start: record.at, source: record.source }
 }
 
 // Both ends count. With times in whole seconds, a sign-in, a command and a sign-out often have the

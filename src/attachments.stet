@@ -1,0 +1,64 @@
+// Links each terminal to the sessions that were attached to it. Starting a terminal makes no link,
+// since a terminal outlives its starter and may pass to anyone.
+import ./holders { Holders }
+import ./links { Ending, Link, LinkId, SessionName }
+import ./records { Record }
+
+data AttachmentName { terminal: LinkId, client: Text }
+
+// Adds a link for each attachment. `all` has to hold every session already, with its end.
+pub fn add(edit all: List<Link>, sessions: Holders<SessionName>, history: [Record]) {
+  first = all.size
+  var attached = Holders<AttachmentName>.new()
+  for record in history {
+    (:attach(client, terminal_id) | :detach(client, terminal_id)) = record.event else continue
+    clients = sessions.live_at(all, SessionName { host: record.host, id: client }, record.at)
+    for terminal in terminals_at(all, sessions, record, terminal_id) {
+      name = AttachmentName { terminal, client }
+      var attachment = Link.new(record, client, :attachment(terminal_id))
+      attachment.upstream = clients
+      if clients.is_empty() { attachment.gap = :no_parent }
+
+      if record.event is :detach(..) {
+        if attached.close(edit all, name, Ending.logged(record)) { continue }
+
+        // A detach with no attach still shows that someone was there, perhaps all along.
+        attachment.start = earliest_start(all, terminal, clients, attached.latest(name))
+        attachment.end = Ending.logged(record)
+        attachment.gap = :start_not_logged
+      }
+
+      all[terminal].upstream.push(all.size)
+      attached.open(edit all, name, attachment)
+    }
+  }
+
+  for id in first..all.size { end_with_client(edit all, id) }
+}
+
+pub fn terminals_at(
+  all: [Link],
+  sessions: Holders<SessionName>,
+  record: Record,
+  id: Str,
+) -> List<LinkId> {
+  live = sessions.live_at(all, SessionName { host: record.host, id }, record.at)
+  live.filter(session => all[session].kind is :terminal)
+}
+
+// An attachment can't begin before its terminal, before its client, or before that client's
+// previous attachment ended.
+fn earliest_start(all: [Link], terminal: LinkId, clients: [LinkId], previous: LinkId?) -> Moment {
+  var start = all[terminal].start
+  if clients.first() is some(client) { start = max(start, all[client].start) }
+  if previous is some(id) and all[id].end is some(end) { start = max(start, end.at) }
+  start
+}
+
+// A client that hangs up often logs no detach.
+fn end_with_client(edit all: [Link], id: LinkId) {
+  client = all[id].upstream.last() else return
+  client_end = all[client].end else return
+  if all[id].end is some(end) and (end.is_logged or end.at <= client_end.at) { return }
+  all[id].end = Ending { ..client_end, is_logged: false }
+}
