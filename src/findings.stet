@@ -13,6 +13,7 @@ pub table Verdict    | title: Str                   | needs_attention: Bool {
 }
 
 pub data Finding {
+  action: Action,
   attribution: Attribution,
   verdict: Verdict,
   windows: List<Window>,  // those that a candidate had open on the action's host when it ran
@@ -31,5 +32,5 @@ pub fn judge(all: [Link], action: Action, approved: [Window]) -> Finding {
     none => if attribution.gap is none { :several_candidates } else { :unknown_author }
   }
 
-  Finding { attribution, verdict, windows: open }
+  Finding { action, attribution, verdict, windows: open }
 }

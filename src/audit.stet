@@ -1,0 +1,51 @@
+// The whole result: a finding for each action, and the maintenance sessions behind them.
+import ./findings { Finding, Verdict }
+import ./links { Evidence, Link, LinkId }
+import ./windows { Window }
+
+// A member of staff's sign-in from outside, with all that leads back to it. `findings` has the
+// positions of the actions that it was, or may have been, behind.
+pub data MaintenanceSession { sign_in: LinkId, findings: List<Size> }
+
+pub data Audit { links: List<Link>, findings: List<Finding>, sessions: List<MaintenanceSession> }
+
+pub fn Audit.of(take evidence: Evidence, approved: [Window]) -> Audit {
+  judged = evidence.actions.map(action => findings.judge(evidence.links, action, approved))
+  sessions = maintenance_sessions(evidence.links, judged)
+  Audit { links: take evidence.links, findings: judged, sessions }
+}
+
+// In the order that they began.
+fn maintenance_sessions(all: [Link], judged: [Finding]) -> List<MaintenanceSession> {
+  var behind = Map<LinkId, List<Size>>()
+  for position, finding in judged {
+    for step in finding.attribution.chain {
+      if is_staff_entry(all[step.link]) { behind.get_or_insert(step.link, []).push(position) }
+    }
+  }
+
+  var sessions =
+    behind.map((sign_in, positions) => MaintenanceSession { sign_in, findings: positions })
+  sessions.sort_by(session => session.sign_in)
+  sessions
+}
+
+fn is_staff_entry(link: Link) -> Bool {
+  link.kind is :sign_in(_) and link.gap is none and not link.authors.is_empty()
+}
+
+// Sessions are numbered from 1. Returns the numbers of those that a finding's chain reaches.
+pub fn Audit.session_numbers(self, finding: Finding) -> List<Int> {
+  finding.attribution.chain.filter_map(step => {
+    position = @sessions.partition_point(session => session.sign_in < step.link)
+    if (try @sessions.get(position)).sign_in == step.link { position + 1 } else { none }
+  })
+}
+
+pub fn Audit.count(self, verdict: Verdict) -> Int {
+  @findings.count(finding => finding.verdict == verdict)
+}
+
+pub fn Audit.needs_attention(self) -> Bool {
+  @findings.any(finding => finding.verdict.needs_attention)
+}
