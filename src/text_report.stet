@@ -55,7 +55,8 @@ fn add_section(edit out: Text, audit: Audit, verdict: Verdict) {
   var groups = Map<(List<Step>, List<Text>), List<Size>>()
   for position, finding in audit.findings {
     if finding.verdict != verdict { continue }
-    groups.get_or_insert((finding.attribution.chain, window_lines(finding)), []).push(position)
+    key = (copy finding.attribution.chain, window_lines(finding))
+    groups.get_or_insert(key, []).push(position)
   }
 
   if not groups.is_empty() { add_heading(edit out, verdict.title) }
