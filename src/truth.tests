@@ -1,0 +1,56 @@
+// Compares what the program makes of a made-up world's logs with what really happened there.
+import ./sample { authors_in }
+import ./world { World, nobody, stranger }
+
+data Answer { candidates: Set<Text>, has_gap: Bool }
+
+fn answers(log: [Text]) -> List<Answer> {
+  authors_in(log.join("\n")).map(text => {
+    (names, gap) = text.cut('(')
+    Answer { candidates: Set.of(names.words().map(name => "{name}")), has_gap: gap is not none }
+  })
+}
+
+fn named(drivers: Set<Text>) -> Set<Text> { drivers.difference(Set<Text>.of([nobody, stranger])) }
+
+test "with whole logs and exact times, the candidates are just those who could have acted" (
+  seed: u64,
+) {
+  world = World.after(seed, steps: 200, steps_per_minute: 1)
+  expect answers(world.log) == world.drivers.map(drivers => {
+    Answer { candidates: named(drivers), has_gap: drivers.has(nobody) or drivers.has(stranger) }
+  })
+}
+
+test "when many records have the same time, nobody who could have acted is left out" (seed: u64) {
+  world = World.after(seed, steps: 200, steps_per_minute: each(2, 5, 40))
+  found = answers(world.log)
+  expect found.size == world.drivers.size
+  for index, drivers in world.drivers {
+    expect found[index].candidates.has_all(named(drivers))
+    expect found[index].has_gap or not drivers.has(stranger)
+  }
+}
+
+test "whichever record is lost, nobody who could have acted is left out without a gap" (seed: u64) {
+  set_time_limit(120s)
+  world = World.after(seed, steps: 60, steps_per_minute: 1)
+  for lost, line in world.log {
+    if line.contains(" action ") { continue }
+    found = answers(world.log[..lost] + world.log[lost + 1..])
+    for index, drivers in world.drivers {
+      expect found[index].has_gap
+        or (found[index].candidates.has_all(named(drivers)) and not drivers.has(stranger))
+    }
+  }
+}
+
+test "the made-up worlds reach the hard cases" {
+  var all = List<Text>()
+  for seed in 0..40 {
+    all.append(authors_in(World.after(u64(seed), steps: 200, steps_per_minute: 1).log.join("\n")))
+  }
+
+  wanted = ["Ann Bob", "Ann job:backup", "(unattended)", "(upstream_ended)", "(circular)"]
+  for answer in wanted { expect all.has(answer) }
+}
