@@ -1,10 +1,11 @@
-// admin-trace --site FILE --windows FILE LOG...
+// admin-trace [--json] --site FILE --windows FILE LOG...
 //
 // Only this module touches files and streams. The others take bytes and return values.
 import cli
 import io
 import system
 import ./audit { Audit }
+import ./json_report
 import ./linking
 import ./logs
 import ./records { Record }
@@ -17,6 +18,7 @@ import ./windows
 data Options {
   site: cli.File,     // the hosts, people and shared accounts, as JSON
   windows: cli.File,  // the approved maintenance windows, as CSV
+  json: Bool,         // print a line of JSON for each action, in place of the report
   logs: LogFiles,     // the logs, oldest first
 }
 
@@ -65,14 +67,20 @@ fn run_audit(options: Options) -> Audit {
   Audit.of(evidence, approved)
 }
 
+fn print_report(audit: Audit, as_json: Bool) {
+  io.with_stdout(add => {
+    if not as_json { return add(text_report.render(audit)) }
+    for finding in audit.findings { add("{json_report.line(audit, finding)}\n") }
+  })
+}
+
 fn main() -> u8 {
   options = cli.read<Options>("admin-trace") catch e { return cli.report(e) }
   audit = run_audit(options) catch e {
     return io.report(2, "admin-trace: {system.unquoted_line(e.message)}")
   }
 
-  report = text_report.render(audit)
-  io.with_stdout(add => add(report)) catch e {
+  print_report(audit, options.json) catch e {
     return io.report(3, "admin-trace: the report is incomplete: {e}")
   }
 

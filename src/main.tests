@@ -1,4 +1,5 @@
 // These tests run the real main on a simulated machine, which holds the files in example/.
+import json
 import server/scenarios { CommandResult, run_command, start_command, write_file }
 
 const example_logs = embed "../example/logs/"
@@ -30,6 +31,16 @@ test "the example gives its report, in any order of its logs, and with each give
   with_example(() => {
     expect run_command("{options} {given.join(" ")}")
       == CommandResult { exit_code: 1, stdout: example_report.utf8_lossy() }
+  })
+}
+
+test "--json gives a line for each action, in order of time" with scenarios {
+  with_example(() => {
+    result = run_command("--json {options} {log_names().join(" ")}")
+    expect result.exit_code == 1
+    expect result.stdout.lines().map(line => "{json.parse(line).at("verdict").text()}") == [
+      "approved", "several_candidates", "approved", "unknown_author", "scheduled", "outside_window",
+    ]
   })
 }
 

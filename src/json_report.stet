@@ -1,0 +1,83 @@
+// The report for programs: one JSON object for each action.
+import json { Json }
+import ./audit { Audit }
+import ./chains { Step }
+import ./findings { Finding, Verdict }
+import ./links { Gap }
+import ./wording
+
+data ActionJson {
+  time: Moment,
+  host: Text,
+  account: Text,
+  command: Text,
+  record: Text,
+  verdict: Verdict,
+  person: Text?,  // only if they're established as the author
+  candidate_people: List<Text>,
+  candidate_scheduled_jobs: List<Text>,
+  gap: Gap?,
+  windows: List<WindowJson>,
+  maintenance_sessions: List<Int>,
+  chain: List<StepJson>,
+}
+
+data WindowJson { job: Text, person: Text, start: Moment, end: Moment }
+
+data StepJson {
+  link: Text,
+  supports: Size?,
+  start: Moment?,
+  end: Moment?,
+  is_end_logged: Bool,
+  records: List<Text>,
+  gap: Gap?,
+}
+
+ActionJson is Json { writes_null = true }
+StepJson is Json { writes_null = true }
+
+pub fn line(audit: Audit, finding: Finding) -> Text {
+  action = finding.action
+  candidates = finding.attribution.candidates
+  json.encode(ActionJson {
+    time: action.at,
+    host: action.host,
+    account: action.account,
+    command: action.command,
+    record: "{action.source}",
+    verdict: finding.verdict,
+    person: if finding.attribution.author() is some(:person(name)) { name } else { none },
+    candidate_people: candidates.filter_map(who => if who is :person(name) { name } else { none }),
+    candidate_scheduled_jobs: candidates.filter_map(who => if who is :scheduled_job(name) {
+      name
+    } else {
+      none
+    }),
+    gap: finding.attribution.gap,
+    windows: finding.windows.map(open => WindowJson {
+      job: open.job,
+      person: open.person,
+      start: open.start,
+      end: open.end,
+    }),
+    maintenance_sessions: audit.session_numbers(finding),
+    chain: finding.attribution.chain.map(step => step_json(audit, step, action.at)),
+  })
+}
+
+fn step_json(audit: Audit, step: Step, at: Moment) -> StepJson {
+  link = audit.links[step.link]
+  var records: List<Text> = ["{link.source}"]
+  if link.end is some(end) { records.push_unique("{end.source}") }
+
+  StepJson {
+    link: wording.what(link),
+    supports: step.supports,
+    start: if link.gap == :start_not_logged { none } else { link.start },
+    end: link.end?.at,
+    is_end_logged: link.end is some(end) and end.is_logged,
+    records,
+    gap: chains.gap_behind(audit.links, step.link, at),
+  }
+}
