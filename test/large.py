@@ -1,0 +1,83 @@
+#!/usr/bin/env python3
+"""Runs the built program on logs that are large in different ways, and checks its counts.
+
+An argument multiplies their sizes."""
+import json
+import os
+import re
+import subprocess
+import sys
+import time
+
+SCALE = int(sys.argv[1]) if len(sys.argv) > 1 else 1
+ROUTE = "from=10.0.0.1:40000 to=10.0.0.2:22"
+
+
+def stamp(second):
+    return time.strftime("%Y-%m-%dT%H:%M:%SZ", time.gmtime(1_767_225_600 + second))
+
+
+def check(name, records, windows, expected):
+    with open("log", "w") as log:
+        log.writelines(f"{stamp(second)} {text}\n" for second, text in records)
+    with open("windows.csv", "w") as file:
+        file.write("job,person,host,start,end\n")
+        file.writelines(f"J{a},{who},db,{stamp(a)},{stamp(b)}\n" for who, a, b in windows)
+
+    began = time.time()
+    command = [os.environ["PROGRAM"], "--site", "site.json", "--windows", "windows.csv", "log"]
+    run = subprocess.run(command, capture_output=True, text=True)
+    print(f"{name}: {time.time() - began:.1f} s, {len(run.stdout):,} bytes")
+    assert run.returncode == (1 if any(expected[:3]) else 0), run.stderr
+    summary = run.stdout.split("\n", 6)[1:6]
+    counts = [int(line.split()[-1].replace(",", "")) for line in summary]
+    assert counts == expected, counts
+    assert len(re.findall(r"^  \* ", run.stdout, re.MULTILINE)) == sum(expected)
+
+
+def visits(count):
+    """Ann and Bob take turns with the same port, the same ids and one terminal."""
+    yield 0, "db terminal session=t"
+    for visit in range(count):
+        at = visit * 100
+        yield at, f"gate console session=1 account={['ann', 'bob'][visit % 2]}"
+        yield at + 1, f"gate connect session=1 {ROUTE}"
+        yield at + 1, f"db login session=1 account=admin {ROUTE}"
+        yield at + 2, "db attach session=1 terminal=t"
+        for action in range(10):
+            yield at + 3 + action, f"db action session=t account=admin command=step{action}"
+        yield at + 20, "db end session=1"
+        yield at + 20, f"gate disconnect {ROUTE}"
+        yield at + 21, "gate end session=1"
+
+
+def nested_switches(depth):
+    yield 0, "db console session=0 account=ann"
+    for level in range(depth):
+        yield 1, f"db switch session={level + 1} parent={level} account=admin"
+    yield 2, f"db action session={depth} account=admin command=x"
+
+
+def diamonds(count):
+    """Each terminal is attached twice from the last, so there are 2 ** count ways back."""
+    yield 0, "db console session=t0 account=ann"
+    for level in range(count):
+        yield 1, f"db terminal session=t{level + 1}"
+        for side in "ab":
+            yield 1, f"db switch session={side}{level} parent=t{level} account=admin"
+            yield 1, f"db attach session={side}{level} terminal=t{level + 1}"
+    yield 2, f"db action session=t{count} account=admin command=x"
+
+
+with open("site.json", "w") as site:
+    json.dump({
+        "shared_accounts": ["admin"],
+        "hosts": {"gate": ["10.0.0.1"], "db": ["10.0.0.2"]},
+        "people": {"Ann": {"accounts": ["ann"]}, "Bob": {"accounts": ["bob"]}},
+    }, site)
+
+count = 6_000 * SCALE
+anns_windows = [("Ann", visit * 100, visit * 100 + 200) for visit in range(0, count, 2)]
+check("visits", visits(count), anns_windows, [count * 5, 0, 0, count * 5, 0])
+check("nested switches", nested_switches(50_000 * SCALE), [("Ann", 0, 9)], [0, 0, 0, 1, 0])
+check("diamonds", diamonds(100), [("Ann", 0, 9)], [0, 0, 0, 1, 0])
