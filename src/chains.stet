@@ -1,5 +1,6 @@
 // Follows an action back through the links that were live when it ran.
 import ./links { Action, Author, Gap, Link, LinkId }
+import ./terms { is_complete, is_in, is_sound, is_supported, was_live }
 
 // `supports` is the position of the earlier step that leads back to this one. It's none for the
 // action's own session.
@@ -7,9 +8,25 @@ pub data Step { link: LinkId, supports: Size? }
 
 // Returns each link that the action could have been driven through, once, depth first.
 pub fn follow(all: [Link], action: Action) -> List<Step> {
+  claim is_sound(all, action, result)
+  claim is_complete(all, action, result)
+
   var chain = List<Step>(), seen = Set<LinkId>(), waiting = List<Step>()
   push_live(edit waiting, all, action.sessions, action.at, none)
   while waiting.pop() is some(step) {
+    invariant is_sound(all, action, chain)
+    invariant every next in waiting { is_supported(all, action, chain, next) }
+    invariant every id in seen { is_in(chain, id) }
+    invariant every id in action.sessions {
+      if was_live(all, id, action.at) { seen.has(id) or is_in(waiting, id) }
+    }
+
+    invariant every done in chain {
+      every id in all[done.link].upstream {
+        if was_live(all, id, action.at) { seen.has(id) or is_in(waiting, id) }
+      }
+    }
+
     // A terminal can be attached from a session that was opened inside it, which makes a loop.
     if seen.has(step.link) { continue }
     seen.add(step.link)
@@ -22,6 +39,19 @@ pub fn follow(all: [Link], action: Action) -> List<Step> {
 
 // Pushes them in reverse, so that the first is popped first.
 fn push_live(edit waiting: List<Step>, all: [Link], ids: [LinkId], at: Moment, supports: Size?) {
+  claim every id: LinkId {
+    if is_in(old waiting, id) { is_in(waiting, id) }
+  }
+
+  claim every id in ids {
+    if was_live(all, id, at) { is_in(waiting, id) }
+  }
+
+  claim every step in waiting {
+    (old waiting).has(step)
+      or (step.supports == supports and ids.has(step.link) and was_live(all, step.link, at))
+  }
+
   for id in reverse ids {
     if all[id].is_live(at) { waiting.push(Step { link: id, supports }) }
   }
