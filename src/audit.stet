@@ -10,6 +10,12 @@ pub data MaintenanceSession { sign_in: LinkId, findings: List<Size> }
 pub data Audit { links: List<Link>, findings: List<Finding>, sessions: List<MaintenanceSession> }
 
 pub fn Audit.of(take evidence: Evidence, approved: [Window]) -> Audit {
+  // Each action is judged once, in order.
+  claim result.findings.size == (old evidence).actions.size
+  claim every position, action in (old evidence).actions {
+    result.findings[position] == findings.judge((old evidence).links, action, approved)
+  }
+
   judged = evidence.actions.map(action => findings.judge(evidence.links, action, approved))
   sessions = maintenance_sessions(evidence.links, judged)
   Audit { links: take evidence.links, findings: judged, sessions }

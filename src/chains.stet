@@ -1,6 +1,8 @@
 // Follows an action back through the links that were live when it ran.
 import ./links { Action, Author, Gap, Link, LinkId }
-import ./terms { is_complete, is_in, is_sound, is_supported, was_live }
+import ./terms {
+  is_complete, is_faithful, is_in, is_sound, is_supported, is_whole, names, was_live,
+}
 
 // `supports` is the position of the earlier step that leads back to this one. It's none for the
 // action's own session.
@@ -59,6 +61,8 @@ fn push_live(edit waiting: List<Step>, all: [Link], ids: [LinkId], at: Moment, s
 
 // Why this link can't be followed all the way back at that time, if it can't.
 pub fn gap_behind(all: [Link], id: LinkId, at: Moment) -> Gap? {
+  claim (result is none) == is_whole(all, id, at)
+
   link = all[id]
   if link.gap is some(gap) { return gap }
 
@@ -74,9 +78,22 @@ pub fn gap_behind(all: [Link], id: LinkId, at: Moment) -> Gap? {
 pub data Attribution { chain: List<Step>, candidates: List<Author>, gap: Gap? }
 
 pub fn attribute(all: [Link], action: Action) -> Attribution {
+  claim is_faithful(all, action, result)
+
   chain = follow(all, action)
   var candidates = List<Author>(), gap: Gap? = none
-  for step in chain {
+  for position, step in chain {
+    invariant every who: Author {
+      candidates.has(who) == any done in chain[..position] { names(all, done.link, who) }
+    }
+
+    invariant every i in 0..candidates.size {
+      every j in 0..i { candidates[i] != candidates[j] }
+    }
+
+    invariant (gap is none)
+      == every done in chain[..position] { is_whole(all, done.link, action.at) }
+
     for author in all[step.link].authors { candidates.push_unique(author) }
     if gap is none { gap = gap_behind(all, step.link, action.at) }
   }

@@ -1,6 +1,7 @@
 // The terms that the claims are stated in. They call none of the code that the claims are about.
-import ./chains { Step }
-import ./links { Action, Link, LinkId }
+import ./chains { Attribution, Step }
+import ./links { Action, Author, Link, LinkId }
+import ./windows { Window }
 
 pub spec fn was_live(all: [Link], id: LinkId, at: Moment) -> Bool {
   id < all.size and not (at < all[id].start) and not (all[id].end is some(end) and end.at < at)
@@ -38,4 +39,47 @@ pub spec fn is_complete(all: [Link], action: Action, chain: [Step]) -> Bool {
         if was_live(all, id, action.at) { is_in(chain, id) }
       }
     }
+}
+
+// Nothing is missing behind the link: a terminal had someone attached, and anything else still had
+// what it was opened from.
+pub spec fn is_whole(all: [Link], id: LinkId, at: Moment) -> Bool {
+  id < all.size
+    and all[id].gap is none
+    and if all[id].kind is :terminal {
+      any behind in all[id].upstream { was_live(all, behind, at) }
+    } else {
+      every behind in all[id].upstream { was_live(all, behind, at) }
+    }
+}
+
+pub spec fn names(all: [Link], id: LinkId, who: Author) -> Bool {
+  id < all.size and all[id].authors.has(who)
+}
+
+// The candidates are just those whom the chain names, and there's no gap just if all of it is
+// whole.
+pub spec fn is_faithful(all: [Link], action: Action, found: Attribution) -> Bool {
+  is_sound(all, action, found.chain)
+    and is_complete(all, action, found.chain)
+    and (every who: Author {
+      found.candidates.has(who) == any step in found.chain { names(all, step.link, who) }
+    })
+    and (every i in 0..found.candidates.size {
+      every j in 0..i { found.candidates[i] != found.candidates[j] }
+    })
+    and (found.gap is none)
+      == (found.candidates.size > 0
+        and every step in found.chain { is_whole(all, step.link, action.at) })
+}
+
+pub spec fn is_only_by(found: Attribution, who: Author) -> Bool {
+  found.gap is none and found.candidates == [who]
+}
+
+pub spec fn approves(window: Window, action: Action, found: Attribution) -> Bool {
+  is_only_by(found, :person(window.person))
+    and window.host == action.host
+    and window.start <= action.at
+    and action.at < window.end
 }
