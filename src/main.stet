@@ -8,6 +8,7 @@ import ./audit { Audit }
 import ./json_report
 import ./linking
 import ./logs
+import ./promises
 import ./records { Record }
 import ./site { Site }
 import ./text_report

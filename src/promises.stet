@@ -1,0 +1,120 @@
+// The harms that must never happen. They're stated about any way that keystrokes could have taken,
+// and not about the chain that the program builds.
+import ./chains { Step }
+import ./findings { judge }
+import ./links { Action, Author, Link, LinkId }
+import ./terms { is_complete, is_in, is_sound, is_whole, names, was_live }
+import ./windows { Window }
+
+// A way back from the action's session, on which each link was live and is right behind the last.
+pub spec fn is_way_back(all: [Link], action: Action, way: [LinkId]) -> Bool {
+  way.size > 0
+    and action.sessions.has(way[0])
+    and (every id in way { was_live(all, id, action.at) })
+    and every i in 1..way.size { all[way[i - 1]].upstream.has(way[i]) }
+}
+
+pub spec fn leads_to(all: [Link], action: Action, way: [LinkId], who: Author) -> Bool {
+  is_way_back(all, action, way) and names(all, way[way.size - 1], who)
+}
+
+// Nobody is named, even as a candidate, unless a way of live links leads to them.
+pub proof fn nobody_is_named_by_coincidence(
+  all: [Link],
+  action: Action,
+  approved: [Window],
+  who: Author,
+) {
+  claim if judge(all, action, approved) returns finding {
+    if finding.attribution.candidates.has(who) {
+      any way: [LinkId] { leads_to(all, action, way, who) }
+    }
+  }
+
+  if judge(all, action, approved) returns finding {
+    chain = finding.attribution.chain
+    if chain.find_where(step => names(all, step.link, who)) is some(position) {
+      way_to_is_a_way_back(all, action, chain, position)
+      prove leads_to(all, action, way_to(chain, position), who)
+    }
+  }
+}
+
+// Whoever could have acted stays a candidate. The action is never put down to someone else, so a
+// job's work is never a person's, and neither of two people at a terminal is singled out.
+pub proof fn nobody_takes_the_blame_for_another(
+  all: [Link],
+  action: Action,
+  approved: [Window],
+  way: [LinkId],
+  who: Author,
+) {
+  require leads_to(all, action, way, who)
+
+  claim if judge(all, action, approved) returns finding {
+    finding.attribution.candidates.has(who)
+      and (finding.verdict is :several_candidates | :unknown_author
+        or finding.attribution.candidates == [who])
+      and not (who is :scheduled_job(_) and finding.verdict is :approved | :outside_window)
+  }
+
+  if judge(all, action, approved) returns finding {
+    way_is_in_chain(all, action, finding.attribution.chain, way, way.size - 1)
+  }
+}
+
+// If any way back breaks off, the author is unknown, whoever the other ways lead to.
+pub proof fn a_broken_way_is_never_overlooked(
+  all: [Link],
+  action: Action,
+  approved: [Window],
+  way: [LinkId],
+) {
+  require is_way_back(all, action, way) and not is_whole(all, way[way.size - 1], action.at)
+
+  claim if judge(all, action, approved) returns finding { finding.verdict == :unknown_author }
+
+  if judge(all, action, approved) returns finding {
+    way_is_in_chain(all, action, finding.attribution.chain, way, way.size - 1)
+  }
+}
+
+// No approval changes who is named, or settles an action that had no single author.
+pub proof fn windows_never_choose_the_author(all: [Link], action: Action, approved: [Window]) {
+  claim if judge(all, action, approved) returns finding {
+    if judge(all, action, []) returns unapproved {
+      finding.attribution == unapproved.attribution
+        and (finding.verdict == unapproved.verdict or unapproved.verdict == :outside_window)
+    }
+  }
+}
+
+proof fn way_is_in_chain(all: [Link], action: Action, chain: [Step], way: [LinkId], position: Int) {
+  require is_complete(all, action, chain), is_way_back(all, action, way), 0 <= position < way.size
+
+  claim is_in(chain, way[position])
+
+  if position > 0 { way_is_in_chain(all, action, chain, way, position - 1) }
+}
+
+spec fn way_to(chain: [Step], position: Int) -> [LinkId] {
+  decreases position
+
+  step = chain.get(position) else return []
+  if step.supports is some(above) and above < position {
+    way_to(chain, above) + [step.link]
+  } else {
+    [step.link]
+  }
+}
+
+proof fn way_to_is_a_way_back(all: [Link], action: Action, chain: [Step], position: Int) {
+  require is_sound(all, action, chain), 0 <= position < chain.size
+
+  claim is_way_back(all, action, way_to(chain, position))
+  claim way_to(chain, position).last() == chain[position].link
+  claim way_to(chain, position).size <= position + 1
+  decreases position
+
+  if chain[position].supports is some(above) { way_to_is_a_way_back(all, action, chain, above) }
+}
