@@ -4,6 +4,7 @@
   Author unknown:              1
   Approved:                    2
   Scheduled jobs:              1
+Left out: 1 action under other accounts
 
 Maintenance sessions
 ====================

@@ -7,7 +7,12 @@ import ./windows { Window }
 // positions of the actions that it was, or may have been, behind.
 pub data MaintenanceSession { sign_in: LinkId, findings: List<Size> }
 
-pub data Audit { links: List<Link>, findings: List<Finding>, sessions: List<MaintenanceSession> }
+pub data Audit {
+  links: List<Link>,
+  findings: List<Finding>,
+  sessions: List<MaintenanceSession>,
+  left_out: Int,
+}
 
 pub fn Audit.of(take evidence: Evidence, approved: [Window]) -> Audit {
   // Each action is judged once, in order.
@@ -18,7 +23,7 @@ pub fn Audit.of(take evidence: Evidence, approved: [Window]) -> Audit {
 
   judged = evidence.actions.map(action => findings.judge(evidence.links, action, approved))
   sessions = maintenance_sessions(evidence.links, judged)
-  Audit { links: take evidence.links, findings: judged, sessions }
+  Audit { links: take evidence.links, findings: judged, sessions, left_out: evidence.left_out }
 }
 
 // In the order that they began.

@@ -31,7 +31,8 @@ pub fn link(history: [Record], known: Site) -> Evidence {
   attachments.add(edit linker.links, linker.sessions, history)
 
   actions = history.filter_map(record => linker.privileged_action(record, known))
-  Evidence { links: take linker.links, actions }
+  left_out = history.count(record => record.event is :action(_, _, _)) - actions.size
+  Evidence { links: take linker.links, actions, left_out }
 }
 
 // A boot goes first, so that it doesn't end a job that starts with the host.

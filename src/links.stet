@@ -70,4 +70,5 @@ pub data Action {
   sessions: List<LinkId>,
 }
 
-pub data Evidence { links: List<Link>, actions: List<Action> }
+// `left_out` counts the actions under accounts that aren't shared.
+pub data Evidence { links: List<Link>, actions: List<Action>, left_out: Int }

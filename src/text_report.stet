@@ -17,6 +17,15 @@ pub fn render(audit: Audit) -> Text {
     add_line(edit out, 1, "{"{verdict.title}:".pad_end(28)} {audit.count(verdict).with_commas()}")
   }
 
+  // Without this, a shared account that's missing from the site file would go unnoticed.
+  if audit.left_out > 0 {
+    add_line(
+      edit out,
+      0,
+      "Left out: {audit.left_out.with_noun("action", "actions")} under other accounts",
+    )
+  }
+
   if not audit.sessions.is_empty() { add_heading(edit out, "Maintenance sessions") }
   for position, session in audit.sessions { add_session(edit out, audit, position + 1, session) }
   for verdict in Verdict.all { add_section(edit out, audit, verdict) }
