@@ -35,7 +35,6 @@ pub proof fn nobody_is_named_by_coincidence(
     chain = finding.attribution.chain
     if chain.find_where(step => names(all, step.link, who)) is some(position) {
       way_to_is_a_way_back(all, action, chain, position)
-      prove leads_to(all, action, way_to(chain, position), who)
     }
   }
 }
