@@ -23,7 +23,8 @@ pub fn add(edit all: List<Link>, sessions: Holders<SessionName>, history: [Recor
         if attached.close(edit all, name, Ending.logged(record)) { continue }
 
         // A detach with no attach still shows that someone was there, perhaps all along.
-        attachment.start = earliest_start(all, terminal, clients, attached.latest(name))
+        attachment.start =
+          max(attached.free_since(all, name), both_live_since(all, terminal, clients))
         attachment.end = Ending.logged(record)
         attachment.gap = :start_not_logged
       }
@@ -46,13 +47,9 @@ pub fn terminals_at(
   live.filter(session => all[session].kind is :terminal)
 }
 
-// An attachment can't begin before its terminal, before its client, or before that client's
-// previous attachment ended.
-fn earliest_start(all: [Link], terminal: LinkId, clients: [LinkId], previous: LinkId?) -> Moment {
-  var start = all[terminal].start
-  if clients.first() is some(client) { start = max(start, all[client].start) }
-  if previous is some(id) and all[id].end is some(end) { start = max(start, end.at) }
-  start
+fn both_live_since(all: [Link], terminal: LinkId, clients: [LinkId]) -> Moment {
+  client = clients.first() else return all[terminal].start
+  max(all[terminal].start, all[client].start)
 }
 
 // A client that hangs up often logs no detach.

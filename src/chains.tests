@@ -58,3 +58,16 @@ test "a scheduled job under a person's account isn't that person" {
     """
   expect authors_in(log) == ["job:backup"]
 }
+
+test "a session whose sign-in was lost doesn't pass its work to the id's last or next holder" {
+  log = """
+    1 db console session=1 account=ann
+    2 db end session=1
+    2 db action session=1 account=admin command=first
+    4 db action session=1 account=admin command=last
+    4 db end session=1
+    4 db console session=1 account=bob
+    5 db action session=1 account=admin command=bobs
+    """
+  expect authors_in(log) == ["Ann (start_not_logged)", "Bob (start_not_logged)", "Bob"]
+}

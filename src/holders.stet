@@ -1,4 +1,5 @@
 // Tracks which link held a reusable name, such as a session's id or a port, at each time.
+import time
 import ./links { Ending, Link, LinkId }
 
 // A name's links are in order of time, and each ends no later than the next begins.
@@ -27,7 +28,13 @@ pub fn Holders.close<K: Key>(self, edit all: [Link], name: K, ending: Ending) ->
   true
 }
 
-pub fn Holders.latest<K: Key>(self, name: K) -> LinkId? { (try @by_name.get(name)).last() }
+// The earliest time at which a link whose start wasn't logged could have taken the name.
+pub fn Holders.free_since<K: Key>(self, all: [Link], name: K) -> Moment {
+  if @latest(name) is some(id) and all[id].end is some(end) { return end.at }
+  Moment.from_ms(time.min_millis)
+}
+
+fn Holders.latest<K: Key>(self, name: K) -> LinkId? { (try @by_name.get(name)).last() }
 
 pub fn Holders.live_at<K: Key>(self, all: [Link], name: K, at: Moment) -> List<LinkId> {
   ids = @by_name.get(name) else return []

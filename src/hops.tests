@@ -111,3 +111,13 @@ test "a loopback connection only leads to its own host" {
     """
   expect authors_after_sign_in(log) == ["(no_connection)", "Ann"]
 }
+
+test "a connection that was only seen to close doesn't pass its sign-in to the port's next holder" {
+  log = """
+    2 db login session=1 account=admin $port
+    2 db action session=1 account=admin command=x
+    2 gate disconnect $port
+    2 gate connect session=b $port
+    """
+  expect authors_after_sign_in(log) == ["Bob (start_not_logged)"]
+}

@@ -53,14 +53,30 @@ fn Linker.add(edit self, record: Record) {
     :switch(id, parent, account) => @open_session(Link.new(record, id, :switch(parent, account)))
     :scheduled(id, job) => @open_session(Link.new(record, id, :scheduled(job)))
     :terminal(id) => @open_session(Link.new(record, id, :terminal))
-    // A session that began before the logs do has nothing to end.
     :end(id) =>
-      _ = @sessions.close(edit @links, SessionName { host: record.host, id }, Ending.logged(record))
+      end_holder(edit @sessions, edit @links, SessionName { host: record.host, id }, record)
     :connect(id, route) => @open_connection(route, Link.new(record, id, :connection(route)))
     :disconnect(route) =>
-      _ = @connections.close(edit @links, route_name(record.host, route), Ending.logged(record))
+      end_holder(edit @connections, edit @links, route_name(record.host, route), record)
     :attach(_, _) | :detach(_, _) | :action(_, _, _) | :boot => {}
   }
+}
+
+// An end with no start shows that someone unknown held the name. Without a link for them, their
+// work could pass to a holder who came just before or after, at a time that's logged as the same.
+fn end_holder<K: Key + Copy + Owned>(
+  edit names: Holders<K>,
+  edit all: List<Link>,
+  name: K,
+  record: Record,
+) {
+  if names.close(edit all, name, Ending.logged(record)) { return }
+
+  var unknown = Link.new(record, "", :unlogged)
+  unknown.start = names.free_since(all, name)
+  unknown.end = Ending.logged(record)
+  unknown.gap = :start_not_logged
+  names.open(edit all, name, unknown)
 }
 
 // A terminal may have been left running since before the logs begin. Those who attach to it are
@@ -102,7 +118,7 @@ fn Linker.find_upstream(edit self, id: LinkId, known: Site) {
     :switch(parent, _) => @find_parent(id, parent)
     :connection(_) => @find_parent(id, @links[id].session)
     :scheduled(job) => @links[id].authors = [:scheduled_job(job)]
-    :terminal | :attachment(_) => {}
+    :terminal | :attachment(_) | :unlogged => {}
   }
 }
 
@@ -117,7 +133,7 @@ fn Linker.find_parent(edit self, id: LinkId, parent: Str) {
 fn Linker.find_origin(edit self, id: LinkId, sign_in: SignIn, known: Site) {
   if sign_in.route is some(route) and known.is_inside(route.from.address) {
     @links[id].upstream = @use_connection(route_name(@links[id].host, route), @links[id].start)
-    if not @links[id].upstream.is_empty() { return }
+    if @links[id].upstream.any(found => @links[found].kind is :connection(_)) { return }
     @links[id].gap = :no_connection
   }
 

@@ -22,6 +22,7 @@ pub type Kind =
   | connection(Route)
   | terminal
   | attachment(terminal: Text)
+  | unlogged  // a session or a connection of which only the end was logged
 
 // If `is_logged` is false, the link's own end is missing, and `source` is a record that it can't
 // have outlived, such as a reboot or the next use of its id.

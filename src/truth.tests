@@ -34,7 +34,7 @@ test "when many records have the same time, nobody who could have acted is left 
 
 test "whichever record is lost, nobody who could have acted is left out without a gap" (seed: u64) {
   set_time_limit(120s)
-  world = World.after(seed, steps: 60, steps_per_minute: 1)
+  world = World.after(seed, steps: 60, steps_per_minute: each(1, 3, 10))
   for lost, line in world.log {
     if line.contains(" action ") { continue }
     found = answers(world.log[..lost] + world.log[lost + 1..])

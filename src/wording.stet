@@ -27,6 +27,7 @@ pub fn what(link: Link) -> Text {
     }
     :switch(parent, account) => "{session}: switch to {account} from session {parent}"
     :scheduled(job) => "{session}: scheduled job {job}"
+    :unlogged => "{link.host}: a session or connection that was only seen to end"
     :terminal => "{session}: terminal"
     :connection(route) => "{session} connected from {route.from} to {route.to}"
     :attachment(terminal) => "{session} attached to terminal {terminal}"
