@@ -2,7 +2,7 @@
 
 ## Open questions about the spec
 1. **What do the logs look like?** The spec names four kinds of log and no format. A stock auth.log doesn't say which session opened a connection or attached to a terminal, so the command reads one line format of its own, and the security team exports to that.
-2. **Who wrote a command that was started earlier?** An action belongs to whoever was attached when it ran. If Alice leaves `sleep 1h; reboot` in a terminal and Bob is attached an hour later, the logs point to Bob. Nothing in them tells the two cases apart.
+2. **Who wrote a command that was started earlier?** An action belongs to whoever was attached when it ran. If Alice leaves `sleep 1h; reboot` in a terminal and Bob is attached an hour later, the logs point to Bob. Nothing in them tells the two cases apart. The same goes for a scheduled job that runs in a terminal, unless its actions carry its own session, or it's logged as attached.
 3. **How far apart may the servers' clocks be?** They're taken to agree, and no tolerance is allowed, since one would count links that weren't live.
 4. **What does a window approve?** One person, on one host, for one stretch of time, under any shared account. It doesn't say which commands they may run.
 
@@ -14,3 +14,18 @@
 5. Where a chain breaks off, the author is reported as unknown, and isn't guessed.
 6. An action is approved only if its one author had a window for that host at that time. A window never helps to decide who the author was.
 7. Every action under a shared account is in the report, once.
+
+## Other rules
+- A link is live at both its start and its end. So when a terminal, an id or a port changes hands at the action's own timestamp, both holders are candidates.
+- Records with equal times are paired in the order of the files on the command line, and then of their lines.
+- A link with no logged end lasts until its id or port is used again or its host boots. An attachment also ends with its client.
+- An end with no start means that someone unknown held that id or port since its last holder. A detach with no attach makes its client a candidate since their last detach, and the author unknown.
+- A terminal whose start isn't in the logs gives candidates but never an author, since someone may have been attached all along.
+- A connection carries one sign-in. A second sign-in on the same port needs a connection of its own.
+- A hop belongs to whoever is behind its connection, whatever account or key it used. If the connection wasn't logged, the credentials' owner is a candidate, and the author is unknown.
+- A sign-in from outside with one person's account and another's key makes both candidates.
+- One broken branch makes the author unknown, even if another leads to a person. That includes a client left attached from a second terminal that nobody is attached to.
+- A scheduled job is known by its name, needs no window, and doesn't make the exit code 1. If it shares a terminal with a person, both are candidates.
+- If several of a person's windows are open, all are listed.
+- A record that's in two files counts once. One that a single file has twice counts twice.
+- An empty value, as in `key=`, counts as a missing field.
