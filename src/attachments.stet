@@ -12,7 +12,7 @@ pub fn add(edit all: List<Link>, sessions: Holders<SessionName>, history: [Recor
   var attached = Holders<AttachmentName>.new()
   for record in history {
     (:attach(client, terminal_id) | :detach(client, terminal_id)) = record.event else continue
-    clients = sessions.live_at(all, SessionName { host: record.host, id: client }, record.at)
+    clients = clients_of(all, sessions, record, client)
     for terminal in terminals_at(all, sessions, record, terminal_id) {
       name = AttachmentName { terminal, client }
       var attachment = Link.new(record, client, :attachment(terminal_id))
@@ -20,11 +20,13 @@ pub fn add(edit all: List<Link>, sessions: Holders<SessionName>, history: [Recor
       if clients.is_empty() { attachment.gap = :no_parent }
 
       if record.event is :detach(..) {
-        if attached.close(edit all, name, Ending.logged(record)) { continue }
+        // An attachment from before this client began was made by an earlier holder of its id.
+        since = both_live_since(all, terminal, clients)
+        is_own = attached.latest(name) is some(last) and since <= all[last].start
+        if is_own and attached.close(edit all, name, Ending.logged(record)) { continue }
 
         // A detach with no attach still shows that someone was there, perhaps all along.
-        attachment.start =
-          max(attached.free_since(all, name), both_live_since(all, terminal, clients))
+        attachment.start = max(attached.free_since(all, name), since)
         attachment.end = Ending.logged(record)
         attachment.gap = :start_not_logged
       }
@@ -45,6 +47,19 @@ pub fn terminals_at(
 ) -> List<LinkId> {
   live = sessions.live_at(all, SessionName { host: record.host, id }, record.at)
   live.filter(session => all[session].kind is :terminal)
+}
+
+// A detach may be logged just after its client's end, and then it's that of the id's last holder.
+fn clients_of(
+  all: [Link],
+  sessions: Holders<SessionName>,
+  record: Record,
+  id: Str,
+) -> List<LinkId> {
+  name = SessionName { host: record.host, id }
+  live = sessions.live_at(all, name, record.at)
+  if not live.is_empty() or record.event is :attach(..) { return live }
+  if sessions.last_begun(all, name, record.at) is some(last) { [last] } else { [] }
 }
 
 fn both_live_since(all: [Link], terminal: LinkId, clients: [LinkId]) -> Moment {

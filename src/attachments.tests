@@ -110,6 +110,35 @@ test "a detach just after the client's end isn't taken for a second attachment" 
   expect authors_of(log) == ["Ann"]
 }
 
+test "a detach by the next holder of a client's id doesn't end the last holder's attachment" {
+  // Bob's detach comes either before his session's end or just after it.
+  log = """
+    2 db terminal session=t
+    2 db attach session=a terminal=t
+    3 $act
+    5 db end session=a
+    7 $act
+    10 db console session=a account=bob
+    12 $act
+    {each(13, 15)} db detach session=a terminal=t
+    14 db end session=a
+    16 $act
+    """
+  expect authors_of(log) == ["Ann", "(unattended)", "Bob (start_not_logged)", "(unattended)"]
+}
+
+test "a detach by a new client doesn't end the attachment of one that couldn't be traced" {
+  log = """
+    2 db terminal session=t
+    2 db attach session=c terminal=t
+    3 $act
+    4 db console session=c account=cy
+    5 $act
+    6 db detach session=c terminal=t
+    """
+  expect authors_of(log) == ["(no_parent)", "Cy (start_not_logged)"]
+}
+
 test "a terminal from before the logs gives candidates, and no more" {
   expect authors_of("2 $act\n3 db attach session=a terminal=t\n4 $act")
     == ["(no_session)", "Ann (start_not_logged)"]

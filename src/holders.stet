@@ -34,11 +34,17 @@ pub fn Holders.free_since<K: Key>(self, all: [Link], name: K) -> Moment {
   Moment.from_ms(time.min_millis)
 }
 
-fn Holders.latest<K: Key>(self, name: K) -> LinkId? { (try @by_name.get(name)).last() }
+pub fn Holders.latest<K: Key>(self, name: K) -> LinkId? { (try @by_name.get(name)).last() }
 
 pub fn Holders.live_at<K: Key>(self, all: [Link], name: K, at: Moment) -> List<LinkId> {
   ids = @by_name.get(name) else return []
   first = ids.partition_point(id => all[id].end is some(end) and end.at < at)
   after_last = ids.partition_point(id => all[id].start <= at)
   ids[first..after_last]
+}
+
+// The last link that had taken the name by that time, even if it had also ended.
+pub fn Holders.last_begun<K: Key>(self, all: [Link], name: K, at: Moment) -> LinkId? {
+  ids = try @by_name.get(name)
+  ids[..ids.partition_point(id => all[id].start <= at)].last()
 }
