@@ -5,6 +5,7 @@
 2. **Who wrote a command that was started earlier?** An action belongs to whoever was attached when it ran. If Alice leaves `sleep 1h; reboot` in a terminal and Bob is attached an hour later, the logs point to Bob. Nothing in them tells the two cases apart. The same goes for a scheduled job that runs in a terminal, unless its actions carry its own session, or it's logged as attached.
 3. **How far apart may the servers' clocks be?** They're taken to agree, and no tolerance is allowed, since one would count links that weren't live.
 4. **What does a window approve?** One person, on one host, for one stretch of time, under any shared account. It doesn't say which commands they may run.
+5. **Are the lines within one timestamp in the order that things happened?** They're taken to be, within an unbroken run of such lines in one file. So an action that's written there after its session's end has an unknown author, since the id may have passed to someone whose sign-in was lost. That's the safer reading, but an export that puts ends before actions will show a session's last second of work as unknown.
 
 ## Rules that must always hold
 1. Nobody is named for an action just because they were signed in. A chain of logged links has to lead from the action to them.
@@ -19,7 +20,7 @@
 - A link is live at both its start and its end. So when a terminal, an id or a port changes hands at the action's own timestamp, both holders are candidates.
 - Records with equal times are paired in the order of the files on the command line, and then of their lines.
 - A link with no logged end lasts until its id or port is used again or its host boots. An attachment also ends with its client.
-- An end with no start means that someone unknown held that id or port since its last holder.
+- An end with no start means that someone unknown held that id or port since its last holder. So does an action, a switch, a connection or an attach that uses an id after its end.
 - A detach ends only an attachment that its own client made, and never one by an earlier holder of the id. With no attach, it makes its client a candidate since their last detach, and the author unknown. A detach that's logged after its client's end is that of the id's last holder.
 - A terminal whose start isn't in the logs gives candidates but never an author, since someone may have been attached all along. It gives none before its first logged attach.
 - A connection carries one sign-in. A second sign-in on the same port needs a connection of its own.

@@ -30,8 +30,12 @@ pub fn Holders.close<K: Key>(self, edit all: [Link], name: K, ending: Ending) ->
 
 // The earliest time at which a link whose start wasn't logged could have taken the name.
 pub fn Holders.free_since<K: Key>(self, all: [Link], name: K) -> Moment {
-  if @latest(name) is some(id) and all[id].end is some(end) { return end.at }
-  Moment.from_ms(time.min_millis)
+  @last_ending(all, name)?.at else Moment.from_ms(time.min_millis)
+}
+
+// How the name's last link ended, unless it's still open or there's never been one.
+pub fn Holders.last_ending<K: Key>(self, all: [Link], name: K) -> Ending? {
+  all[try @latest(name)].end
 }
 
 pub fn Holders.latest<K: Key>(self, name: K) -> LinkId? { (try @by_name.get(name)).last() }

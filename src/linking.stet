@@ -4,7 +4,7 @@
 import ./attachments
 import ./holders { Holders }
 import ./links { Action, Ending, Evidence, Link, LinkId, SessionName }
-import ./records { Record, Route, SignIn }
+import ./records { Event, Record, Route, SignIn }
 import ./site { Site }
 
 // Every host has the same loopback addresses, so a route between those is named with its host.
@@ -43,6 +43,7 @@ fn Linker.add_instant(edit self, instant: [Record]) {
 
   for record in instant { @add(record) }
   for record in instant {
+    if session_used_by(record.event) is some(id) { @assume_holder(record, id) }
     if record.event is :attach(_, terminal) { @assume_terminal(record, terminal) }
   }
 }
@@ -53,11 +54,15 @@ fn Linker.add(edit self, record: Record) {
     :switch(id, parent, account) => @open_session(Link.new(record, id, :switch(parent, account)))
     :scheduled(id, job) => @open_session(Link.new(record, id, :scheduled(job)))
     :terminal(id) => @open_session(Link.new(record, id, :terminal))
-    :end(id) =>
-      end_holder(edit @sessions, edit @links, SessionName { host: record.host, id }, record)
+    :end(id) => {
+      name = SessionName { host: record.host, id }
+      end_holder(edit @sessions, edit @links, name, Link.new(record, id, :unknown_session), record)
+    }
     :connect(id, route) => @open_connection(route, Link.new(record, id, :connection(route)))
-    :disconnect(route) =>
-      end_holder(edit @connections, edit @links, route_name(record.host, route), record)
+    :disconnect(route) => {
+      unknown = Link.new(record, "", :unknown_connection(route))
+      end_holder(edit @connections, edit @links, route_name(record.host, route), unknown, record)
+    }
     :attach(_, _) | :detach(_, _) | :action(_, _, _) | :boot => {}
   }
 }
@@ -68,15 +73,33 @@ fn end_holder<K: Key + Copy + Owned>(
   edit names: Holders<K>,
   edit all: List<Link>,
   name: K,
+  take unknown: Link,
   record: Record,
 ) {
   if names.close(edit all, name, Ending.logged(record)) { return }
 
-  var unknown = Link.new(record, "", :unlogged)
   unknown.start = names.free_since(all, name)
   unknown.end = Ending.logged(record)
   unknown.gap = :start_not_logged
   names.open(edit all, name, unknown)
+}
+
+// A detach isn't a use, since it's often logged after its client's end.
+fn session_used_by(event: Event) -> Str? {
+  match event {
+    :switch(_, id, _) | :connect(id, _) | :attach(id, _) | :action(id, _, _) => id[..]
+    :sign_in(..) | :scheduled(..) | :terminal(_) | :end(_) | :disconnect(_) | :detach(..) | :boot =>
+      none
+  }
+}
+
+// An id that's used after its end shows an unknown holder too, even if the logs stop before theirs.
+fn Linker.assume_holder(edit self, use: Record, id: Str) {
+  end = @sessions.last_ending(@links, SessionName { host: use.host, id }) else return
+  if end.at < use.at or use.is_written_after(end.source) {
+    unknown = Link.new(use, id, :unknown_session)
+    @open_session(Link { ..unknown, start: end.at, gap: :start_not_logged })
+  }
 }
 
 // A terminal may have been left running since before the logs begin. Those who attach to it are
@@ -118,7 +141,7 @@ fn Linker.find_upstream(edit self, id: LinkId, known: Site) {
     :switch(parent, _) => @find_parent(id, parent)
     :connection(_) => @find_parent(id, @links[id].session)
     :scheduled(job) => @links[id].authors = [:scheduled_job(job)]
-    :terminal | :attachment(_) | :unlogged => {}
+    :terminal | :attachment(_) | :unknown_session | :unknown_connection(_) => {}
   }
 }
 

@@ -22,7 +22,8 @@ pub type Kind =
   | connection(Route)
   | terminal
   | attachment(terminal: Text)
-  | unlogged  // a session or a connection of which only the end was logged
+  | unknown_session            // one whose start wasn't logged, but that was used or seen to end
+  | unknown_connection(Route)  // one of which only the end was logged
 
 // If `is_logged` is false, the link's own end is missing, and `source` is a record that it can't
 // have outlived, such as a reboot or the next use of its id.

@@ -15,7 +15,13 @@ pub fn parse(file: Str, contents: [u8], known: Site) -> List<Record> {
     {
       if records.parse(line, Source { file, line: line_number }) is some(record) {
         check_against(known, record)
-        log.push(record)
+        run_start = if log.last() is some(last) and last.at == record.at {
+          last.run_start
+        } else {
+          line_number
+        }
+
+        log.push(Record { ..record, run_start })
       }
     } catch e {
       fail BadLog { source: Source { file, line: line_number }, reason: e.reason }

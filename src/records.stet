@@ -31,7 +31,20 @@ pub type Event =
   | action(session: Text, account: Text, command: Text)
   | boot
 
-pub data Record { at: Moment, host: Text, event: Event, source: Source }
+pub data Record {
+  at: Moment,
+  host: Text,
+  event: Event,
+  source: Source,
+  // the first line of the unbroken run of records in its file that have this time
+  run_start: Int,
+}
+
+// Only a run of lines with one time shows what came first within that time. Otherwise the order may
+// just be that in which several logs were joined.
+pub fn Record.is_written_after(self, other: Source) -> Bool {
+  @run_start <= other.line < @source.line and other.file == @source.file
+}
 
 // Returns none for a blank line or a comment.
 pub fn parse(line: [u8], take source: Source) -> Record? {
@@ -50,7 +63,7 @@ pub fn parse(line: [u8], take source: Source) -> Record? {
   var fields = Fields.parse(after_kind)
   event = read_event(kind, edit fields)
   fields.finish()
-  Record { at, host, event, source }
+  Record { at, host, event, run_start: source.line, source }
 }
 
 fn first_word(text: Str) -> (Str, Str) {

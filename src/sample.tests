@@ -4,6 +4,7 @@ import ./chains
 import ./linking
 import ./links { Evidence }
 import ./logs
+import ./records { Record }
 import ./site { Site }
 
 pub const site_json = """
@@ -36,14 +37,24 @@ pub fn with_times(log: Str) -> Text {
   lines.join("")
 }
 
-pub fn evidence_of(log: Str) -> Evidence {
-  parsed = logs.parse("log", with_times(log), sample_site()) catch e { panic("{e.reason}") }
-  linking.link(logs.merge([parsed]), sample_site())
+pub fn evidence_of(log: Str) -> Evidence { evidence_of_files([log]) }
+
+// The files are named log, log2, log3 and so on.
+pub fn evidence_of_files(files: [Str]) -> Evidence {
+  var parsed = List<List<Record>>()
+  for index, log in files {
+    name = if index == 0 { "log" } else { "log{index + 1}" }
+    parsed.push(logs.parse(name, with_times(log), sample_site()) catch e { panic("{e.reason}") })
+  }
+
+  linking.link(logs.merge(parsed), sample_site())
 }
 
 // Says who is behind each action: its candidates, and then the gap in its chain if there is one.
-pub fn authors_in(log: Str) -> List<Text> {
-  evidence = evidence_of(log)
+pub fn authors_in(log: Str) -> List<Text> { authors_in_files([log]) }
+
+pub fn authors_in_files(files: [Str]) -> List<Text> {
+  evidence = evidence_of_files(files)
   evidence.actions.map(action => {
     attribution = chains.attribute(evidence.links, action)
     var words = attribution.candidates.map(author => match author {

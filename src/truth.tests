@@ -13,6 +13,10 @@ fn answers(log: [Text]) -> List<Answer> {
 
 fn named(drivers: Set<Text>) -> Set<Text> { drivers.difference(Set<Text>.of([nobody, stranger])) }
 
+fn hides_nobody(answer: Answer, drivers: Set<Text>) -> Bool {
+  answer.has_gap or (answer.candidates.has_all(named(drivers)) and not drivers.has(stranger))
+}
+
 test "with whole logs and exact times, the candidates are just those who could have acted" (
   seed: u64,
 ) {
@@ -38,9 +42,21 @@ test "whichever record is lost, nobody who could have acted is left out without 
   for lost, line in world.log {
     if line.contains(" action ") { continue }
     found = answers(world.log[..lost] + world.log[lost + 1..])
-    for index, drivers in world.drivers {
-      expect found[index].has_gap
-        or (found[index].candidates.has_all(named(drivers)) and not drivers.has(stranger))
+    for index, drivers in world.drivers { expect hides_nobody(found[index], drivers) }
+  }
+}
+
+// The logs stop at the end of the lost record's minute, so no later end can give the loss away. A
+// lost attach is the one exception, since nothing but its detach shows that it happened.
+test "a lost record hides nobody even if the logs stop soon after it" (seed: u64) {
+  set_time_limit(120s)
+  world = World.after(seed, steps: 80, steps_per_minute: each(1, 5, 20))
+  for lost, line in world.log {
+    if line.contains(" action ") or line.contains(" attach ") { continue }
+    minute = line.cut(' ').0
+    rest = world.log[lost + 1..].filter(later => later.cut(' ').0 == minute)
+    for index, answer in answers(world.log[..lost] + rest) {
+      expect hides_nobody(answer, world.drivers[index])
     }
   }
 }

@@ -27,7 +27,8 @@ pub fn what(link: Link) -> Text {
     }
     :switch(parent, account) => "{session}: switch to {account} from session {parent}"
     :scheduled(job) => "{session}: scheduled job {job}"
-    :unlogged => "{link.host}: a session or connection that was only seen to end"
+    :unknown_session => "{session}: held by someone unknown"
+    :unknown_connection(route) => "{link.host}: someone connected from {route.from} to {route.to}"
     :terminal => "{session}: terminal"
     :connection(route) => "{session} connected from {route.from} to {route.to}"
     :attachment(terminal) => "{session} attached to terminal {terminal}"
