@@ -57,6 +57,21 @@ test "two connections on one port at the same moment leave both owners as candid
   expect authors_after_sign_in(log) == ["Ann Bob"]
 }
 
+test "two connections that can't be told apart don't carry a third sign-in" {
+  log = """
+    2 gate connect session=a $port
+    2 db login session=1 account=admin $port
+    2 gate disconnect $port
+    2 gate connect session=a $port
+    2 db login session=2 account=admin $port
+    2 gate disconnect $port
+    2 db login session=3 account=admin $port
+    2 db action session=2 account=admin command=anns
+    2 db action session=3 account=admin command=bobs
+    """
+  expect authors_after_sign_in(log) == ["Ann", "(no_connection)"]
+}
+
 test "a connection has to match in time, and at both ends" {
   connection = each(
     "4 gate connect session=a $port",

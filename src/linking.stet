@@ -20,6 +20,7 @@ type Linker {
   sessions: Holders<SessionName> = Holders.new(),
   connections: Holders<RouteName> = Holders.new(),
   used_connections: Set<LinkId> = Set(),
+  sign_in_counts: Map<List<LinkId>, Int> = Map(),  // by the connections that each could have used
   since_boot: Map<Text, List<LinkId>> = Map(),
 }
 
@@ -167,10 +168,14 @@ fn Linker.find_origin(edit self, id: LinkId, sign_in: SignIn, known: Site) {
 
 // A connection carries one sign-in. A second one on the same port came by another connection, even
 // if the first was never seen to close. If two match, it's unknown which was used, so neither is
-// ruled out for the next sign-in.
+// ruled out until they've had two sign-ins.
 fn Linker.use_connection(edit self, name: RouteName, at: Moment) -> List<LinkId> {
   unused = @connections.live_at(@links, name, at).filter(id => not @used_connections.has(id))
-  if unused is [only] { @used_connections.add(only) }
+  if unused.size > 1 { @sign_in_counts.increment(unused) }
+  if unused.size == 1 or @sign_in_counts.get(unused) == unused.size {
+    @used_connections.extend(unused)
+  }
+
   unused
 }
 
