@@ -20,14 +20,15 @@ fn hides_nobody(answer: Answer, drivers: Set<Text>) -> Bool {
 test "with whole logs and exact times, the candidates are just those who could have acted" (
   seed: u64,
 ) {
-  world = World.after(seed, steps: 200, steps_per_minute: 1)
+  world = World.after(seed, steps: 200, steps_per_minute: 1, is_tidy: each(true, false))
   expect answers(world.log) == world.drivers.map(drivers => {
     Answer { candidates: named(drivers), has_gap: drivers.has(nobody) or drivers.has(stranger) }
   })
 }
 
 test "when many records have the same time, nobody who could have acted is left out" (seed: u64) {
-  world = World.after(seed, steps: 200, steps_per_minute: each(2, 5, 40))
+  world =
+    World.after(seed, steps: 200, steps_per_minute: each(2, 5, 40), is_tidy: each(true, false))
   found = answers(world.log)
   expect found.size == world.drivers.size
   for index, drivers in world.drivers {
@@ -36,13 +37,24 @@ test "when many records have the same time, nobody who could have acted is left 
   }
 }
 
+// Nothing can show a lost attach if its detach wasn't logged either, and README.md says so.
 test "whichever record is lost, nobody who could have acted is left out without a gap" (seed: u64) {
   set_time_limit(120s)
-  world = World.after(seed, steps: 60, steps_per_minute: each(1, 3, 10))
+  world = World.after(seed, steps: 60, steps_per_minute: each(1, 3, 10), is_tidy: each(true, false))
   for lost, line in world.log {
-    if line.contains(" action ") { continue }
+    if line.contains(" action ") or world.lone_attaches.has(lost) { continue }
     found = answers(world.log[..lost] + world.log[lost + 1..])
     for index, drivers in world.drivers { expect hides_nobody(found[index], drivers) }
+  }
+}
+
+test "a detach keeps its client a candidate when the attach is lost" (seed: u64) {
+  set_time_limit(120s)
+  world = World.after(seed, steps: 200, steps_per_minute: each(1, 5), is_tidy: false)
+  for lost, line in world.log {
+    if not line.contains(" attach ") or world.lone_attaches.has(lost) { continue }
+    found = answers(world.log[..lost] + world.log[lost + 1..])
+    for index, drivers in world.drivers { expect found[index].candidates.has_all(named(drivers)) }
   }
 }
 
@@ -50,7 +62,7 @@ test "whichever record is lost, nobody who could have acted is left out without 
 // lost attach is the one exception, since nothing but its detach shows that it happened.
 test "a lost record hides nobody even if the logs stop soon after it" (seed: u64) {
   set_time_limit(120s)
-  world = World.after(seed, steps: 80, steps_per_minute: each(1, 5, 20))
+  world = World.after(seed, steps: 80, steps_per_minute: each(1, 5, 20), is_tidy: each(true, false))
   for lost, line in world.log {
     if line.contains(" action ") or line.contains(" attach ") { continue }
     minute = line.cut(' ').0

@@ -18,14 +18,17 @@ pub const nobody = "nobody"
 pub type World {
   rng: random.Rng,
   steps_per_minute: Int,
+  is_tidy: Bool,  // If not, a client may hang up with no detach, and a host may crash.
   step_count: Int = 0,
   shells: List<Shell> = [],
   pub readonly log: List<Text> = [],
-  pub readonly drivers: List<Set<Text>> = [],  // for each action, who could have run it
+  pub readonly drivers: List<Set<Text>> = [],     // for each action, who could have run it
+  attach_lines: Map<(Size, Size), Size> = Map(),  // by client and terminal
+  pub readonly lone_attaches: Set<Size> = Set(),  // the lines of those with no logged detach
 }
 
-pub fn World.after(seed: u64, steps: Int, steps_per_minute: Int) -> World {
-  var world = World { rng: random.new(seed), steps_per_minute }
+pub fn World.after(seed: u64, steps: Int, steps_per_minute: Int, is_tidy: Bool = true) -> World {
+  var world = World { rng: random.new(seed), steps_per_minute, is_tidy }
   for _ in 0..steps { world.step() }
 
   world.step_count += steps_per_minute
@@ -50,6 +53,7 @@ fn World.step(edit self) {
     14..=16 => @close(chosen, hangs_up: @rng.below(4) > 0)
     17..=19 => @act(chosen)
     20 if @rng.below(4) == 0 => @open(here, :terminal([]), "terminal")
+    21 if not @is_tidy and @rng.below(4) == 0 => @crash(host)
     else => for terminal in @open_where(shell => shell.feed is :terminal(_)) { @act(terminal) }
   }
 }
@@ -116,17 +120,20 @@ fn World.toggle_attachment(edit self, client: Size) {
   if terminals.is_empty() { return @open(here, :terminal([]), "terminal") }
 
   terminal = terminals[@rng.below(terminals.size)]
-  @set_attached(client, terminal, not @clients_of(terminal).has(client))
+  @set_attached(client, terminal, not @clients_of(terminal).has(client), is_logged: true)
 }
 
 fn World.clients_of(self, index: Size) -> List<Size> {
   if @shells[index].feed is :terminal(clients) { clients } else { [] }
 }
 
-fn World.set_attached(edit self, client: Size, terminal: Size, is_attached: Bool) {
+fn World.set_attached(edit self, client: Size, terminal: Size, is_attached: Bool, is_logged: Bool) {
   var clients = @clients_of(terminal).filter(other => other != client)
   if is_attached { clients.push(client) }
   @shells[terminal].feed = :terminal(clients)
+
+  if is_attached { @attach_lines[(client, terminal)] = @log.size }
+  if not is_logged { return @lone_attaches.add(@attach_lines[(client, terminal)]) }
 
   kind = if is_attached { "attach" } else { "detach" }
   @write(
@@ -138,12 +145,7 @@ fn World.set_attached(edit self, client: Size, terminal: Size, is_attached: Bool
 // Unless it hangs up, whatever the shell opened is left running.
 fn World.close(edit self, index: Size, hangs_up: Bool) {
   if not @shells[index].is_open { return }
-  for client in @clients_of(index) { @set_attached(client, index, false) }
-  for other in 0..@shells.size {
-    if @clients_of(other).has(index) { @set_attached(index, other, false) }
-  }
-
-  @shells[index].is_open = false
+  @shut(index, logs_detaches: @is_tidy or @rng.below(2) == 0)
   @write(@shells[index].host, "end session={@shells[index].id}")
   if @shells[index].feed is :hop(from, route) { @write(@shells[from].host, "disconnect {route}") }
 
@@ -151,6 +153,33 @@ fn World.close(edit self, index: Size, hangs_up: Bool) {
   children =
     @open_where(shell => shell.feed is :switched_from(from) | :hop(from, _) and from == index)
   for child in children { @close(child, hangs_up) }
+}
+
+fn World.shut(edit self, index: Size, logs_detaches: Bool) {
+  for client in @clients_of(index) { @set_attached(client, index, false, logs_detaches) }
+  for other in 0..@shells.size {
+    if @clients_of(other).has(index) { @set_attached(index, other, false, logs_detaches) }
+  }
+
+  @shells[index].is_open = false
+}
+
+// The host logs no ends, and takes a minute to come back. The other hosts see their hops close.
+fn World.crash(edit self, host: Size) {
+  @step_count += @steps_per_minute
+  for index in @open_where(shell => shell.host == host) {
+    @shut(index, logs_detaches: false)
+    if @shells[index].feed is :hop(from, route) and @shells[from].host != host {
+      @write(@shells[from].host, "disconnect {route}")
+    }
+  }
+
+  for index in @open_where(shell => shell.feed is :hop(from, _) and @shells[from].host == host) {
+    @close(index, hangs_up: true)
+  }
+
+  @write(host, "boot")
+  @step_count += @steps_per_minute
 }
 
 fn World.drivers_of(self, index: Size) -> Set<Text> {
