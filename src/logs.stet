@@ -1,6 +1,11 @@
 // Checks each log against the site, and merges the logs into one history.
+part lemmas/logs
+
 import addr { Endpoint }
 import ./fields { BadRecord }
+import ./log_terms {
+  copies, copies_in_its_file, counts_each_once, is_copy, is_count_of_a_file, is_in_order,
+}
 import ./records { Event, Record, Source }
 import ./site { Site }
 
@@ -54,36 +59,65 @@ fn own_end(event: Event) -> Endpoint? {
 
 // Puts the records in order of time. Those with equal times stay in the order they were given.
 pub fn merge(take logs: List<List<Record>>) -> List<Record> {
+  claim is_in_order(result)
+  claim counts_each_once(result, (old logs).flat_map(log => log))
+
   var all = List<Record>()
   for log in take logs { all.append(log) }
+  spec given = all
+  prove identical(given, (old logs).flat_map(log => log))
   all.sort_by(record => record.at)
-
-  var is_repeat = List<Bool>()
-  for instant in all.chunks_by(record => record.at) { is_repeat.append(find_repeats(instant)) }
-
-  var history = List<Record>()
-  for index, record in take all {
-    if not is_repeat[index] { history.push(record) }
-  }
-
+  spec sorted = all
+  history = without_repeats(all)
+  proof order_changes_no_count(history, sorted, given)
   history
 }
 
 // Exports often overlap, so a record counts as a repeat if an earlier file has it too. One file may
 // have the same record twice, as when a command is run twice in a second, and then both count.
-fn find_repeats(instant: [Record]) -> List<Bool> {
-  var is_repeat = List<Bool>(), kept = Map<(Text, Event), Int>()
-  for log in instant.chunks_by(record => record.source.file[..]) {
-    var seen = Map<(Text, Event), Int>()
-    for record in log {
-      key = (record.host, record.event)
-      edit count = seen.get_or_insert(key, 0)
-      count += 1
-      is_new = count > (kept.get(key) else 0)
-      if is_new { kept[key] = count }
-      is_repeat.push(not is_new)
+fn without_repeats(take all: List<Record>) -> List<Record> {
+  proved require is_in_order(all)
+
+  claim is_in_order(result) and counts_each_once(result, old all)
+
+  var history = List<Record>(), tally = Tally { at: Moment.epoch() }
+  for index, record in take all {
+    invariant is_in_order(history)
+    invariant counts_each_once(history, (old all)[..index])
+    invariant every done in (old all)[..index] { done.at <= tally.at }
+    invariant index == 0 or tally.at == (old all)[index - 1].at
+    invariant is_tally_of(tally, history, (old all)[..index])
+
+    if record.at != tally.at { tally = Tally { at: record.at } }
+    spec given = (old all)[..index]
+    prove identical((old all)[..index + 1], given + [record])
+    prove is_tally_of(tally, history, given)
+    proof counts_after_push(given, record)
+    proof counts_after_push(history, record)
+    if tally.add(record) {
+      proof keeping_counts_once(history, given, record)
+      history.push(record)
+    } else {
+      proof dropping_counts_once(history, given, record)
     }
   }
 
-  is_repeat
+  history
+}
+
+// How often each record of one time has been kept, and how often each file has given it.
+type Tally {
+  at: Moment,
+  kept: Map<(Text, Event), Int> = Map(),
+  given: Map<(Text, Event, Text), Int> = Map(),
+}
+
+// Returns false for a repeat.
+fn Tally.add(edit self, record: Record) -> Bool {
+  edit given = @given.get_or_insert((record.host, record.event, record.source.file), 0)
+  edit kept = @kept.get_or_insert((record.host, record.event), 0)
+  given += 1
+  if given <= kept { return false }
+  kept += 1
+  true
 }

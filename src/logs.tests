@@ -40,3 +40,24 @@ test "a record that two exports share counts once, and one that a log repeats co
   expect merged([[action, action], [action, action, action]]) == "a:1 a:2 b:3"
   expect merged([["1Z db boot"], ["1Z app boot", "2Z db boot"]]) == "a:1 b:1 b:2"
 }
+
+type Second = Int where 0 <= it <= 2
+type SmallLog = List<(Second, Bool)> where it.size <= 8
+
+// The claims on `merge` count the copies. This also says which are kept, and in what order.
+test "a merge keeps the copies that no earlier file has, in order" (a: SmallLog, b: SmallLog) {
+  var expected = List<Text>()
+  for second in 0..=2 {
+    for index, entry in a {
+      if entry.0 == second { expected.push("a:{index + 1}") }
+    }
+
+    for index, entry in b {
+      is_new = b[..index].count(other => other == entry) >= a.count(other => other == entry)
+      if entry.0 == second and is_new { expected.push("b:{index + 1}") }
+    }
+  }
+
+  logs = [a, b].map(log => log.map(((second, id)) => "{second}Z db end session={id}"))
+  expect merged(logs) == expected.join(" ")
+}
