@@ -1,5 +1,6 @@
 // What the logs show, as links: things that were live for a while, and led back to other links.
 import ./records { Record, Route, SignIn, Source }
+import ./site
 
 pub type Author = person(Text) | scheduled_job(Text)
 
@@ -33,7 +34,14 @@ pub fn Ending.logged(record: Record) -> Ending {
   Ending { at: record.at, source: record.source, is_logged: true }
 }
 
-pub data SessionName { host: Text, id: Text }
+// What only one link holds at a time, and another may take afterward.
+pub type Name = session(host: Text, id: Text) | port(Route, loopback_host: Text?)
+
+// Every host has the same loopback addresses, so a route between those is named with its host.
+pub fn port_name(host: Str, route: Route) -> Name {
+  is_local = site.is_loopback(route.from.address) or site.is_loopback(route.to.address)
+  :port(route, if is_local { host } else { none })
+}
 
 // A position in the list of all links.
 pub type LinkId = Size
