@@ -1,37 +1,101 @@
 // Finds when each session and connection began and ended.
+part lemmas/lifetimes
+
 import time
 import ./holders { Holders }
+import ./link_terms {
+  comes_from, ends, is_assumed, is_up_to, name_freed_by, name_of, name_taken_by, shows, starts,
+}
+import ./log_terms { is_in_order }
 import ./links { Ending, Kind, Link, Name, port_name }
 import ./records { Event, Record }
 
-// `history` has to be in order of time.
 pub fn find(history: [Record]) -> Holders {
+  proved require is_in_order(history)
+
+  claim every link in result.links { comes_from(history, link) }
+  claim every record in history { shows(result.links, record) }
+
   var held = Holders.new()
-  for instant in history.chunks_by(record => record.at) { add_instant(edit held, instant) }
+  instants = history.chunks_by(record => record.at)
+  proof chunks_are_instants(history)
+  for index, instant in instants {
+    invariant every link in held.links { comes_from(history, link) }
+    invariant if index == 0 {
+      held.links.is_empty()
+    } else {
+      are_up_to(held.links, instants[index - 1][0].at)
+    }
+
+    invariant every done in instants[..index] {
+      every record in done {
+        record.at <= instants[index - 1][0].at and shows(held.links, record)
+      }
+    }
+
+    add_instant(edit held, instant, proof_only(history))
+  }
+
   held
 }
 
 // A boot goes first, so that it doesn't end a job that starts with the host. What's missing is
 // assumed last, since a record may be listed before the start that it needs.
-fn add_instant(edit held: Holders, instant: [Record]) {
-  for record in instant {
-    if record.event is :boot {
-      held.close_all_on(record.host, Ending {
-        at: record.at,
-        source: record.source,
-        is_logged: false,
-      })
-    }
+fn add_instant(edit held: Holders, instant: [Record], history: ProofOnly<List<Record>>) {
+  proved require instant.size > 0
+  proved require every record in instant { history.has(record) and record.at == instant[0].at }
+  proved require is_progress(history, instant[0].at, held.links, held.links)
+
+  claim is_progress(history, instant[0].at, (old held).links, held.links)
+  claim every record in instant { shows(held.links, record) }
+
+  spec earlier = held.links
+  for index, record in instant {
+    invariant is_progress(history, instant[0].at, earlier, held.links)
+    invariant every done in instant[..index] { done.event is not :boot or shows(held.links, done) }
+
+    spec before = held.links
+    if record.event is :boot { boot(edit held, record) }
+    proof step_makes_progress(history, record, earlier, before, held.links)
   }
 
-  for record in instant { add(edit held, record) }
+  for index, record in instant {
+    invariant is_progress(history, instant[0].at, earlier, held.links)
+    invariant every done in instant { done.event is not :boot or shows(held.links, done) }
+    invariant every done in instant[..index] { shows(held.links, done) }
+
+    spec before = held.links
+    add(edit held, record)
+    proof step_makes_progress(history, record, earlier, before, held.links)
+  }
+
   for record in instant {
+    invariant is_progress(history, instant[0].at, earlier, held.links)
+    invariant every done in instant { shows(held.links, done) }
+
+    spec before = held.links
     assume_holder(edit held, record)
+    proof step_makes_progress(history, record, earlier, before, held.links)
+    spec between = held.links
     assume_terminal(edit held, record)
+    proof step_makes_progress(history, record, earlier, between, held.links)
   }
 }
 
+fn boot(edit held: Holders, record: Record) {
+  proved require are_up_to(held.links, record.at) and record.event is :boot
+
+  claim is_step(record, (old held).links, held.links) and shows(held.links, record)
+
+  held.close_all_on(record.host, Ending { at: record.at, source: record.source, is_logged: false })
+}
+
 fn add(edit held: Holders, record: Record) {
+  proved require are_up_to(held.links, record.at)
+
+  claim is_step(record, (old held).links, held.links)
+  claim record.event is :boot or shows(held.links, record)
+
   match record.event {
     :sign_in(id, sign_in) => open_session(edit held, record, id, :sign_in(sign_in))
     :switch(id, parent, account) => open_session(edit held, record, id, :switch(parent, account))
@@ -52,12 +116,24 @@ fn add(edit held: Holders, record: Record) {
 }
 
 fn open_session(edit held: Holders, record: Record, id: Str, take kind: Kind) {
+  proved require are_up_to(held.links, record.at)
+  proved require name_taken_by(record) == Name.session(record.host, id)
+  proved require starts(record, Link.new(record, id, kind))
+
+  claim is_step(record, (old held).links, held.links) and shows(held.links, record)
+
   held.open(:session(record.host, id), Link.new(record, id, kind))
 }
 
 // An end with no start shows that someone unknown held the name. Without a link for them, their
 // work could pass to a holder who came just before or after, at a time that's logged as the same.
 fn end_holder(edit held: Holders, record: Record, name: Name, take unknown: Link) {
+  proved require are_up_to(held.links, record.at)
+  proved require name_freed_by(record) == name and name_of(unknown) == name
+  proved require unknown.kind is :unknown_session | :unknown_connection(_)
+
+  claim is_step(record, (old held).links, held.links) and shows(held.links, record)
+
   if held.close(name, Ending.logged(record)) { return }
 
   unknown.start = held.last_ending(name)?.at else min(Moment.from_ms(time.min_millis), record.at)
@@ -68,6 +144,10 @@ fn end_holder(edit held: Holders, record: Record, name: Name, take unknown: Link
 
 // An id that's used after its end shows an unknown holder too, even if the logs stop before theirs.
 fn assume_holder(edit held: Holders, use: Record) {
+  proved require are_up_to(held.links, use.at)
+
+  claim is_step(use, (old held).links, held.links)
+
   id = session_used_by(use.event) else return
   name: Name = :session(use.host, id)
   end = held.last_ending(name) else return
@@ -89,6 +169,10 @@ fn session_used_by(event: Event) -> Str? {
 // A terminal may have been left running since before the logs begin. Those who attach to it are
 // candidates, but there's no telling who else was still there.
 fn assume_terminal(edit held: Holders, record: Record) {
+  proved require are_up_to(held.links, record.at)
+
+  claim is_step(record, (old held).links, held.links)
+
   :attach(_, id) = record.event else return
   name: Name = :session(record.host, id)
   if held.terminals_at(name, record.at).is_empty() {

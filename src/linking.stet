@@ -5,11 +5,13 @@ import ./attachments
 import ./holders { Holders }
 import ./lifetimes
 import ./links { Action, Author, Evidence, Gap, Link, LinkId, port_name }
+import ./log_terms { is_in_order }
 import ./records { Record, SignIn }
 import ./site { Site }
 
-// `history` has to be in order of time.
 pub fn link(history: [Record], known: Site) -> Evidence {
+  proved require is_in_order(history)
+
   held = lifetimes.find(history)
   actions = history.filter_map(record => privileged_action(held, record, known))
   left_out = history.count(record => record.event is :action(_, _, _)) - actions.size

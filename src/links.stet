@@ -1,4 +1,5 @@
 // What the logs show, as links: things that were live for a while, and led back to other links.
+import ./link_terms { port_of }
 import ./records { Record, Route, SignIn, Source }
 import ./site
 
@@ -39,6 +40,8 @@ pub type Name = session(host: Text, id: Text) | port(Route, loopback_host: Text?
 
 // Every host has the same loopback addresses, so a route between those is named with its host.
 pub fn port_name(host: Str, route: Route) -> Name {
+  claim result == port_of(host, route)
+
   is_local = site.is_loopback(route.from.address) or site.is_loopback(route.to.address)
   :port(route, if is_local { host } else { none })
 }
