@@ -133,7 +133,7 @@ fn Holders.latest(self, name: Name) -> LinkId? {
 
 pub fn Holders.live_at(self, name: Name, at: Moment) -> List<LinkId> {
   claim are_holders(@links, result, name, at)
-  claim every id in result { id <= result[result.size - 1] and result[0] <= id }
+  claim every id in result { result[0] <= id }
 
   ids = @by_name.get(name) else return []
   first = ids.partition_point(id => @links[id].end is some(end) and end.at < at)

@@ -1,0 +1,74 @@
+// The terms that the claims about attachments are stated in. They call none of the code that the
+// claims are about.
+import ./link_terms { are_holders, has_ended_by, held_at, name_of }
+import ./links { Link, LinkId, Name }
+import ./records { Record }
+
+// The record is an attach or a detach, with the attachment's client id and terminal id.
+pub spec fn is_about(record: Record, link: Link) -> Bool {
+  record.event is :attach(client, id) | :detach(client, id)
+    and link.host == record.host
+    and link.session == client
+    and link.kind == :attachment(id)
+}
+
+// The record is an attach or a detach, and that terminal had the id that it names at the time.
+pub spec fn is_at_terminal(all: [Link], record: Record, terminal: LinkId) -> Bool {
+  record.event is :attach(_, id) | :detach(_, id)
+    and held_at(all, terminal, Name.session(record.host, id), record.at)
+    and all[terminal].kind is :terminal
+}
+
+// An attach leads to just those who held the client's id at that time. A detach with no attach
+// leads only to holders of that id, and always leaves a gap.
+pub spec fn is_made_by(all: [Link], record: Record, terminal: LinkId, link: Link) -> Bool {
+  client = Name.session(link.host, link.session)
+  is_about(record, link)
+    and is_at_terminal(all, record, terminal)
+    and link.source == record.source
+    and link.authors.is_empty()
+    and (every id in link.upstream { id < all.size and name_of(all[id]) == client })
+    and if record.event is :attach(..) {
+      link.start == record.at
+        and are_holders(all, link.upstream, client, record.at)
+        and if link.upstream.is_empty() { link.gap == :no_parent } else { link.gap is none }
+    } else {
+      link.gap == :start_not_logged
+    }
+}
+
+pub spec fn have_ended_by(all: [Link], ids: [LinkId], at: Moment) -> Bool {
+  every id in ids { id < all.size and has_ended_by(all[id], at) }
+}
+
+// A record made the attachment, and it lasts until another is about it or its clients have ended.
+pub spec fn is_attachment(all: [Link], history: [Record], terminal: LinkId, link: Link) -> Bool {
+  (any record in history { is_made_by(all, record, terminal, link) })
+    and (link.end is not some(end)
+      or have_ended_by(all, link.upstream, end.at)
+      or any record in history { is_about(record, link) and record.at == end.at })
+}
+
+// An attach starts this attachment, or a detach ends it. That's one of the detaching client's own,
+// and so leads to the first of those who held its id at that time.
+pub spec fn stands_for(all: [Link], record: Record, link: Link) -> Bool {
+  client = Name.session(link.host, link.session)
+  is_about(record, link)
+    and if record.event is :attach(..) {
+      link.start == record.at and link.gap != :start_not_logged
+    } else {
+      link.end is some(end) and end.at == record.at and end.is_logged and every id in 0..all.size {
+        if held_at(all, id, client, record.at) {
+          any found in link.upstream { found <= id and held_at(all, found, client, record.at) }
+        }
+      }
+    }
+}
+
+// The attachment began before this detach or new attach of its client id, and is live after it.
+pub spec fn outlives(link: Link, record: Record) -> Bool {
+  is_about(record, link)
+    and link.gap != :start_not_logged
+    and link.start < record.at
+    and not has_ended_by(link, record.at)
+}
