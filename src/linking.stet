@@ -1,10 +1,18 @@
 // Turns a history of records into links. The first pass finds when each one began and ended, and
 // the second finds what each was opened from. They're separate because records with equal times
 // come in any order, so a link may be listed before the one that it leads back to.
-import ./attachments
+part lemmas/linking
+
+import ./attachment_terms { is_at_terminal, is_attachment, is_made_by, outlives, stands_for }
+import ./attachments { Attachment }
+import ./evidence_terms {
+  are_actions_of, are_links_of, carry_once, has_origin, hop_port, is_carrier, is_evidence_of,
+  is_privileged, is_sole_carrier, leads_to_attachments, leads_to_parent, leads_to_source,
+}
 import ./holders { Holders }
 import ./lifetimes
-import ./links { Action, Author, Evidence, Gap, Link, LinkId, port_name }
+import ./link_terms { comes_from, ends, held_at, is_assumed, name_of, shows, starts, take_turns }
+import ./links { Action, Author, Evidence, Gap, Link, LinkId, Name, port_name }
 import ./log_terms { is_in_order }
 import ./records { Record, SignIn }
 import ./site { Site }
@@ -12,33 +20,83 @@ import ./site { Site }
 pub fn link(history: [Record], known: Site) -> Evidence {
   proved require is_in_order(history)
 
+  claim is_evidence_of(history, known, result)
+
   held = lifetimes.find(history)
-  actions = history.filter_map(record => privileged_action(held, record, known))
+  actions = privileged_actions(held, history, known)
   left_out = history.count(record => record.event is :action(_, _, _)) - actions.size
   origins = find_origins(held, known)
   attached = attachments.find(held, history)
 
-  var all = held.into_links()
+  spec untraced = held.links
+  prove take_turns(untraced)
+  spec traced = traced_by(untraced, origins)
+  spec terminal_links = attached
+  all = with_attachments(with_origins(held.into_links(), origins), attached)
+  proof joining_keeps_all(untraced, traced, terminal_links, all, history, known)
+  proof actions_stay(untraced, all, history, known, actions)
+  Evidence { links: all, actions, left_out }
+}
+
+fn privileged_actions(held: Holders, history: [Record], known: Site) -> List<Action> {
+  claim are_actions_of(history, known, held.links, result)
+
+  var actions = List<Action>()
+  for index, record in history {
+    invariant are_actions_of(history[..index], known, held.links, actions)
+
+    :action(session, account, command) = record.event else continue
+    if not known.shared_accounts.has(account) { continue }
+
+    sessions = held.live_at(:session(record.host, session), record.at)
+    actions.push(Action {
+      at: record.at,
+      host: record.host,
+      account,
+      command,
+      source: record.source,
+      sessions,
+    })
+  }
+
+  actions
+}
+
+fn with_origins(take all: List<Link>, take origins: List<Origin>) -> List<Link> {
+  proved require all.size == origins.size
+
+  claim identical(result, traced_by(old all, old origins))
+
   for id, origin in take origins {
+    invariant all.size == (old all).size
+    invariant every other, link in old all {
+      all[other] == if other < id { with_origin(link, (old origins)[other]) } else { link }
+    }
+
     all[id].upstream = origin.upstream
     all[id].authors = origin.authors
     all[id].gap = origin.gap
   }
 
-  for attachment in take attached {
+  all
+}
+
+fn with_attachments(take all: List<Link>, take attached: List<Attachment>) -> List<Link> {
+  proved require every link in all { link.kind is not :terminal or link.upstream.is_empty() }
+  proved require every each in attached {
+    each.terminal < all.size and all[each.terminal].kind is :terminal
+  }
+
+  claim is_joined(old all, old attached, result)
+
+  for position, attachment in take attached {
+    invariant is_joined(old all, (old attached)[..position], all)
+
     all[attachment.terminal].upstream.push(all.size)
     all.push(attachment.link)
   }
 
-  Evidence { links: all, actions, left_out }
-}
-
-fn privileged_action(held: Holders, record: Record, known: Site) -> Action? {
-  :action(session, account, command) = record.event else return none
-  if not known.shared_accounts.has(account) { return none }
-
-  sessions = held.live_at(:session(record.host, session), record.at)
-  Action { at: record.at, host: record.host, account, command, source: record.source, sessions }
+  all
 }
 
 // What's behind a session or a connection. The fields are those of a Link.
@@ -47,9 +105,23 @@ data Origin { upstream: List<LinkId> = [], authors: List<Author> = [], gap: Gap?
 // A link is tied to what it was opened from at its start, so a later holder of the same id or port
 // never inherits it.
 fn find_origins(held: Holders, known: Site) -> List<Origin> {
+  proved require every link in held.links {
+    link.kind is not :unknown_session | :unknown_connection(_) or is_assumed(link)
+  }
+
+  claim result.size == held.links.size
+    and is_traced(held.links, known, traced_by(held.links, result))
+
   var origins = List<Origin>(), carriers = Carriers {}
   for id, link in held.links {
-    origins.push(match link.kind {
+    invariant origins.size == id
+    invariant every done in 0..id { fits(held.links, known, done, origins[done]) }
+    invariant carry_once(held.links, known, traced_by(held.links, origins))
+    invariant lists_carriers(carriers.used, traced_by(held.links, origins))
+
+    spec earlier = origins
+    spec used = carriers.used
+    origin = match link.kind {
       :sign_in(sign_in) => sign_in_origin(held, link, sign_in, known, edit carriers)
       :switch(parent, _) => parent_origin(held, id, parent)
       :connection(_) => parent_origin(held, id, link.session)
@@ -57,13 +129,30 @@ fn find_origins(held: Holders, known: Site) -> List<Origin> {
       :terminal | :attachment(_) | :unknown_session | :unknown_connection(_) => Origin {
         gap: link.gap,
       }
-    })
+    }
+
+    prove fits(held.links, known, id, origin)
+    spec next = with_origin(link, origin)
+    origins.push(origin)
+    prove traced_by(held.links, origins) == traced_by(held.links, earlier) + [next]
+    proof one_more_carries_once(
+      held.links,
+      known,
+      traced_by(held.links, earlier),
+      next,
+      used,
+      carriers.used,
+    )
   }
 
   origins
 }
 
 fn parent_origin(held: Holders, id: LinkId, parent: Str) -> Origin {
+  proved require id < held.links.size
+
+  claim leads_to_parent(held.links, id, with_origin(held.links[id], result), parent)
+
   link = held.links[id]
   parents = held.live_at(:session(link.host, parent), link.start).filter(found => found != id)
   if parents.is_empty() { Origin { gap: :no_parent } } else { Origin { upstream: parents } }
@@ -78,6 +167,17 @@ fn sign_in_origin(
   known: Site,
   edit carriers: Carriers,
 ) -> Origin {
+  proved require link.kind == :sign_in(sign_in)
+
+  claim leads_to_source(held.links, known, with_origin(link, result), sign_in)
+  claim takes_unused(
+    held.links,
+    known,
+    with_origin(link, result),
+    (old carriers).used,
+    carriers.used,
+  )
+
   var origin = Origin {}
   if sign_in.route is some(route) and known.is_inside(route.from.address) {
     origin.upstream = carriers.use(held.live_at(port_name(link.host, route), link.start))
@@ -100,6 +200,18 @@ type Carriers {
 // if the first was never seen to close. If two match, it's unknown which was used, so neither is
 // ruled out until they've had two sign-ins.
 fn Carriers.use(edit self, matching: [LinkId]) -> List<LinkId> {
+  claim every id: LinkId {
+    result.has(id) == (matching.has(id) and not (old @used).has(id))
+  }
+
+  claim every id: LinkId {
+    if (old @used).has(id) or result == [id] {
+      @used.has(id)
+    } else {
+      result.has(id) or not @used.has(id)
+    }
+  }
+
   unused = matching.filter(id => not @used.has(id))
   if unused.size > 1 { @sign_in_counts.increment(unused) }
   if unused.size == 1 or @sign_in_counts.get(unused) == unused.size { @used.extend(unused) }

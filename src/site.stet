@@ -80,9 +80,15 @@ pub fn Site.is_inside(self, address: Addr) -> Bool {
   is_loopback(address) or @addresses.has(address)
 }
 
+pub spec fn Site.is_owner(self, person: Text, account: Text, key: Text?) -> Bool {
+  @account_owners.get(account) == person or (key is some(used) and @key_owners.get(used) == person)
+}
+
 // The people whom a sign-in's credentials name. There are two if one's key opened another's
 // account.
 pub fn Site.owners(self, account: Str, key: Text?) -> List<Text> {
+  claim every person: Text { result.has(person) == @is_owner(person, account, key) }
+
   var owners = List<Text>()
   if @account_owners.get(account) is some(owner) { owners.push(owner) }
   if key is some(used) and @key_owners.get(used) is some(owner) { owners.push_unique(owner) }

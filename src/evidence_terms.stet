@@ -1,0 +1,152 @@
+// What it means for the links and the actions to be those that the records give. These terms call
+// none of the code that the claims are about.
+import ./attachment_terms { is_at_terminal, is_attachment, outlives, stands_for }
+import ./link_terms {
+  are_holders, comes_from, held_at, is_assumed, name_of, port_of, shows, take_turns,
+}
+import ./links { Action, Author, Evidence, Link, LinkId, Name }
+import ./records { Record, SignIn }
+import ./site { Site }
+
+// A switch or a connection leads to just those who held its parent's id when it began.
+pub spec fn leads_to_parent(all: [Link], id: LinkId, link: Link, parent: Text) -> Bool {
+  name = Name.session(link.host, parent)
+  link.authors.is_empty()
+    and (link.gap is none) == not link.upstream.is_empty()
+    and (every behind in link.upstream { held_at(all, behind, name, link.start) })
+    and every other in 0..all.size {
+      if other != id and held_at(all, other, name, link.start) { link.upstream.has(other) }
+    }
+}
+
+// The sign-in names just those who own its account or its key.
+pub spec fn names_owners(known: Site, sign_in: SignIn, authors: [Author]) -> Bool {
+  every who: Author {
+    authors.has(who)
+      == (who is :person(name) and known.is_owner(name, sign_in.account, sign_in.key))
+  }
+}
+
+// The port that a sign-in came by, if it came from one of the site's own servers.
+pub spec fn hop_port(known: Site, link: Link) -> Name? {
+  if link.kind is :sign_in(sign_in)
+      and sign_in.route is some(route)
+      and known.is_inside(route.from.address) {
+    port_of(link.host, route)
+  } else {
+    none
+  }
+}
+
+// A hop leads only to connections that held its port when it began. Its credentials count only if
+// no such connection was logged, and then there's a gap.
+pub spec fn leads_to_source(all: [Link], known: Site, link: Link, sign_in: SignIn) -> Bool {
+  if hop_port(known, link) is some(port) {
+    (every behind in link.upstream { held_at(all, behind, port, link.start) })
+      and if any behind in link.upstream { all[behind].kind is :connection(_) } {
+        link.authors.is_empty() and link.gap is none
+      } else {
+        names_owners(known, sign_in, link.authors) and link.gap is not none
+      }
+  } else {
+    link.upstream.is_empty()
+      and names_owners(known, sign_in, link.authors)
+      and (link.gap is none) == not link.authors.is_empty()
+  }
+}
+
+// What the link at `id` leads to and whom it names, apart from a terminal's attachments.
+pub spec fn has_origin(all: [Link], known: Site, id: LinkId, link: Link) -> Bool {
+  match link.kind {
+    :sign_in(sign_in) => leads_to_source(all, known, link, sign_in)
+    :switch(parent, _) => leads_to_parent(all, id, link, parent)
+    :connection(_) => leads_to_parent(all, id, link, link.session)
+    :scheduled(job) =>
+      link.upstream.is_empty() and link.authors == [Author.scheduled_job(job)] and link.gap is none
+    :terminal | :attachment(_) => link.authors.is_empty()
+    :unknown_session | :unknown_connection(_) =>
+      link.upstream.is_empty() and link.authors.is_empty() and is_assumed(link)
+  }
+}
+
+// A hop passes over a connection on its port only if an earlier sign-in leads to that one, and
+// always does if it's that sign-in's only one. `all` gives the holders, and `traced` the hops.
+pub spec fn carry_once(all: [Link], known: Site, traced: [Link]) -> Bool {
+  every id, link in traced {
+    if hop_port(known, link) is some(port) {
+      (every connection in link.upstream { not is_sole_carrier(traced, id, connection) })
+        and every connection in 0..all.size {
+          if held_at(all, connection, port, link.start) {
+            link.upstream.has(connection) or is_carrier(traced, id, connection)
+          }
+        }
+    }
+  }
+}
+
+pub spec fn is_carrier(all: [Link], before: Int, connection: LinkId) -> Bool {
+  any id in 0..min(before, all.size) {
+    all[id].kind is :sign_in(_) and all[id].upstream.has(connection)
+  }
+}
+
+pub spec fn is_sole_carrier(all: [Link], before: Int, connection: LinkId) -> Bool {
+  any id in 0..min(before, all.size) {
+    all[id].kind is :sign_in(_) and all[id].upstream == [connection]
+  }
+}
+
+// The terminal leads only to its own attachments. They include one for each attach and each detach,
+// and none that outlives its detach.
+pub spec fn leads_to_attachments(all: [Link], history: [Record], terminal: LinkId) -> Bool {
+  terminal < all.size
+    and (every id in all[terminal].upstream {
+      id < all.size and is_attachment(all, history, terminal, all[id])
+    })
+    and every record in history {
+      if is_at_terminal(all, record, terminal) {
+        (any id in all[terminal].upstream { stands_for(all, record, all[id]) })
+          and every id in all[terminal].upstream { not outlives(all[id], record) }
+      }
+    }
+}
+
+pub spec fn are_links_of(history: [Record], known: Site, all: [Link]) -> Bool {
+  take_turns(all)
+    and carry_once(all, known, all)
+    and (every record in history { shows(all, record) })
+    and every id, link in all {
+      has_origin(all, known, id, link)
+        and (link.kind is :attachment(_) or comes_from(history, link))
+        and (link.kind is not :terminal or leads_to_attachments(all, history, id))
+    }
+}
+
+pub spec fn is_privileged(known: Site, record: Record) -> Bool {
+  record.event is :action(_, account, _) and known.shared_accounts.has(account)
+}
+
+// The action says what the record does, and starts from just those who held its session's id.
+pub spec fn is_action_of(all: [Link], record: Record, action: Action) -> Bool {
+  record.event is :action(session, account, command)
+    and action.at == record.at
+    and action.host == record.host
+    and action.account == account
+    and action.command == command
+    and action.source == record.source
+    and are_holders(all, action.sessions, Name.session(record.host, session), record.at)
+}
+
+// There's an action for each record of one under a shared account, in order, and no other.
+pub spec fn are_actions_of(history: [Record], known: Site, all: [Link], actions: [Action]) -> Bool {
+  privileged = history.filter(record => is_privileged(known, record))
+  actions.size == privileged.size
+    and every position, action in actions { is_action_of(all, privileged[position], action) }
+}
+
+pub spec fn is_evidence_of(history: [Record], known: Site, evidence: Evidence) -> Bool {
+  are_links_of(history, known, evidence.links)
+    and are_actions_of(history, known, evidence.links, evidence.actions)
+    and evidence.left_out
+      == history.count(record => record.event is :action(..) and not is_privileged(known, record))
+}
