@@ -2,7 +2,8 @@
 // none of the code that the claims are about.
 import ./attachment_terms { is_at_terminal, is_attachment, outlives, stands_for }
 import ./link_terms {
-  are_holders, comes_from, held_at, is_assumed, name_of, port_of, shows, take_turns,
+  are_holders, comes_from, ends_after_start, held_at, is_assumed, name_of, port_of, shows,
+  take_turns,
 }
 import ./links { Action, Author, Evidence, Link, LinkId, Name }
 import ./records { Record, SignIn }
@@ -117,7 +118,7 @@ pub spec fn are_links_of(history: [Record], known: Site, all: [Link]) -> Bool {
     and (every record in history { shows(all, record) })
     and every id, link in all {
       has_origin(all, known, id, link)
-        and (link.kind is :attachment(_) or comes_from(history, link))
+        and (link.kind is :attachment(_) or (comes_from(history, link) and ends_after_start(link)))
         and (link.kind is not :terminal or leads_to_attachments(all, history, id))
     }
 }

@@ -11,7 +11,9 @@ import ./evidence_terms {
 }
 import ./holders { Holders }
 import ./lifetimes
-import ./link_terms { comes_from, ends, held_at, is_assumed, name_of, shows, starts, take_turns }
+import ./link_terms {
+  comes_from, ends, ends_after_start, held_at, is_assumed, name_of, shows, starts, take_turns,
+}
 import ./links { Action, Author, Evidence, Gap, Link, LinkId, Name, port_name }
 import ./log_terms { is_in_order }
 import ./records { Record, SignIn }

@@ -9,6 +9,7 @@ import ./json_report
 import ./linking
 import ./logs
 import ./promises
+import ./record_promises
 import ./records { Record }
 import ./site { Site }
 import ./text_report

@@ -1,0 +1,150 @@
+// The harms that must never happen, stated about the records themselves. Each goes all the way from
+// a history to the finding for an action.
+import ./attachment_terms { is_about, is_at_terminal, is_made_by, outlives }
+import ./evidence_terms { are_links_of, has_origin, leads_to_attachments }
+import ./findings { judge }
+import ./link_terms {
+  comes_from, ends, is_assumed, name_freed_by, name_of, name_taken_by, shows, starts,
+}
+import ./linking { link }
+import ./links { Action, Link, LinkId }
+import ./log_terms { is_in_order }
+import ./records { Record }
+import ./site { Site }
+import ./terms { names, was_live }
+import ./windows { Window }
+
+// The record shows that the link was over: its id or its port was given up or given out again, or
+// its host booted.
+pub spec fn rules_out(record: Record, held: Link) -> Bool {
+  name_of(held) is some(name)
+    and held.start < record.at
+    and (name_taken_by(record) == name
+      or name_freed_by(record) == name
+      or (record.event is :boot and record.host == held.host and not is_assumed(held)))
+}
+
+// Once an id, a port or a terminal's id has passed on, its earlier holder is in no later chain.
+pub proof fn reuse_never_hands_work_to_an_earlier_holder(
+  history: [Record],
+  known: Site,
+  action: Action,
+  approved: [Window],
+  record: Record,
+) {
+  require is_in_order(history), history.has(record), record.at < action.at
+
+  claim if link(history, known) returns evidence {
+    if judge(evidence.links, action, approved) returns finding {
+      every step in finding.attribution.chain { not rules_out(record, evidence.links[step.link]) }
+    }
+  }
+
+  if link(history, known) returns evidence {
+    prove every id in 0..evidence.links.size {
+      if rules_out(record, evidence.links[id]) { not was_live(evidence.links, id, action.at) }
+    } by {
+      is_over_after(history, known, evidence.links, id, record, action.at)
+    }
+  }
+}
+
+// No chain goes from a terminal to an attachment after its detach, unless it has a gap.
+pub proof fn nobody_is_blamed_after_detaching(
+  history: [Record],
+  known: Site,
+  action: Action,
+  approved: [Window],
+  detach: Record,
+  terminal: LinkId,
+) {
+  require is_in_order(history), history.has(detach), detach.at < action.at
+
+  claim if link(history, known) returns evidence {
+    if judge(evidence.links, action, approved) returns finding {
+      every step in finding.attribution.chain {
+        attachment = evidence.links[step.link]
+        if is_at_terminal(evidence.links, detach, terminal)
+            and evidence.links[terminal].upstream.has(step.link)
+            and is_about(detach, attachment)
+            and attachment.start < detach.at {
+          finding.verdict == :unknown_author
+        }
+      }
+    }
+  }
+
+  if link(history, known) returns evidence {
+    if is_at_terminal(evidence.links, detach, terminal) {
+      prove leads_to_attachments(evidence.links, history, terminal)
+      prove every id in evidence.links[terminal].upstream {
+        not outlives(evidence.links[id], detach)
+      }
+    }
+  }
+}
+
+pub spec fn is_sign_in_by(known: Site, record: Record, person: Text) -> Bool {
+  record.event is :sign_in(_, sign_in) and known.is_owner(person, sign_in.account, sign_in.key)
+}
+
+// A person is a candidate only if the chain has a logged sign-in with their own account or key.
+pub proof fn nobody_is_named_without_their_own_sign_in(
+  history: [Record],
+  known: Site,
+  action: Action,
+  approved: [Window],
+  person: Text,
+) {
+  require is_in_order(history)
+
+  claim if link(history, known) returns evidence {
+    if judge(evidence.links, action, approved) returns finding {
+      if finding.attribution.candidates.has(:person(person)) {
+        any step in finding.attribution.chain {
+          any record in history {
+            starts(record, evidence.links[step.link]) and is_sign_in_by(known, record, person)
+          }
+        }
+      }
+    }
+  }
+
+  if link(history, known) returns evidence {
+    prove every id in 0..evidence.links.size {
+      if names(evidence.links, id, :person(person)) {
+        any record in history {
+          starts(record, evidence.links[id]) and is_sign_in_by(known, record, person)
+        }
+      }
+    } by {
+      prove has_origin(evidence.links, known, id, evidence.links[id])
+      prove evidence.links[id].kind is :sign_in(_)
+      prove comes_from(history, evidence.links[id])
+    }
+  }
+}
+
+proof fn is_over_after(
+  history: [Record],
+  known: Site,
+  all: [Link],
+  id: LinkId,
+  record: Record,
+  at: Moment,
+) {
+  require are_links_of(history, known, all), history.has(record), record.at < at
+  require id < all.size, rules_out(record, all[id])
+
+  claim not was_live(all, id, at)
+
+  prove shows(all, record)
+
+  if all.find_where(next => starts(record, next)) is some(next) {
+    prove name_of(all[next]) == name_of(all[id])
+  }
+
+  if record.event is not :boot and all.find_where(last => ends(record, last)) is some(last) {
+    prove name_of(all[last]) == name_of(all[id])
+  }
+}
