@@ -15,6 +15,8 @@ pub data Audit {
 }
 
 pub fn Audit.of(take evidence: Evidence, approved: [Window]) -> Audit {
+  claim result.links == (old evidence).links and result.left_out == (old evidence).left_out
+
   // Each action is judged once, in order.
   claim result.findings.size == (old evidence).actions.size
   claim every position, action in (old evidence).actions {
@@ -57,6 +59,12 @@ pub fn Audit.count(self, verdict: Verdict) -> Int {
   @findings.count(finding => finding.verdict == verdict)
 }
 
+pub spec fn Audit.is_all_clear(self) -> Bool {
+  every finding in @findings { finding.verdict is :approved | :scheduled }
+}
+
 pub fn Audit.needs_attention(self) -> Bool {
+  claim result == not @is_all_clear()
+
   @findings.any(finding => finding.verdict.needs_attention)
 }

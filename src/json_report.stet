@@ -4,6 +4,7 @@ import ./audit { Audit }
 import ./chains { Step }
 import ./findings { Finding, Verdict }
 import ./links { Gap }
+import ./terms { is_only_by }
 import ./wording
 
 data ActionJson {
@@ -37,10 +38,36 @@ data StepJson {
 ActionJson is Json { writes_null = true }
 StepJson is Json { writes_null = true }
 
+// It's the finding's action and verdict. It names a person just if they're the only one whom a
+// whole chain leads to, and it never lists a job among the people.
+spec fn tells(written: ActionJson, finding: Finding) -> Bool {
+  action = finding.action
+  found = finding.attribution
+  written.time == action.at
+    and written.host == action.host
+    and written.account == action.account
+    and written.command == action.command
+    and written.verdict == finding.verdict
+    and written.gap == found.gap
+    and every name: Text {
+      (written.person == name) == is_only_by(found, :person(name))
+        and written.candidate_people.has(name) == found.candidates.has(:person(name))
+        and written.candidate_scheduled_jobs.has(name) == found.candidates.has(:scheduled_job(name))
+    }
+}
+
 pub fn line(audit: Audit, finding: Finding) -> Text {
+  claim any written: ActionJson { json.spells(result, written) and tells(written, finding) }
+
+  json.encode(action_json(audit, finding))
+}
+
+fn action_json(audit: Audit, finding: Finding) -> ActionJson {
+  claim tells(result, finding)
+
   action = finding.action
   candidates = finding.attribution.candidates
-  json.encode(ActionJson {
+  ActionJson {
     time: action.at,
     host: action.host,
     account: action.account,
@@ -63,7 +90,7 @@ pub fn line(audit: Audit, finding: Finding) -> Text {
     }),
     maintenance_sessions: audit.session_numbers(finding),
     chain: finding.attribution.chain.map(step => step_json(audit, step, action.at)),
-  })
+  }
 }
 
 fn step_json(audit: Audit, step: Step, at: Moment) -> StepJson {

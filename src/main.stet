@@ -5,6 +5,8 @@ import cli
 import io
 import system
 import ./audit { Audit }
+import ./evidence_terms { are_links_of, is_action_of, is_privileged }
+import ./findings
 import ./json_report
 import ./linking
 import ./logs
@@ -35,8 +37,22 @@ fn read_text(file: cli.File) -> Text {
 }
 
 fn read_history(files: [cli.File], known: Site) -> List<Record> {
+  // Every file is read, and all that was parsed from it is merged.
+  claim if succeeds {
+    every file in files {
+      any logs.parse(name, _, _) returned log {
+        name == file.text()
+          and any logs.merge(given) returned merged { given.has(log) and merged == result }
+      }
+    }
+  }
+
   var parsed = List<List<Record>>(), names = Set<Text>()
   for file in files {
+    invariant every name in names {
+      any logs.parse(file: given) returned log { given == name and parsed.has(log) }
+    }
+
     if names.has(file.text()) { continue }
     names.add(file.text())
 
@@ -54,7 +70,31 @@ fn read_history(files: [cli.File], known: Site) -> List<Record> {
   logs.merge(parsed)
 }
 
+spec fn is_audit_of(history: [Record], known: Site, audit: Audit) -> Bool {
+  privileged = history.filter(record => is_privileged(known, record))
+  are_links_of(history, known, audit.links)
+    and audit.findings.size == privileged.size
+    and every position, finding in audit.findings {
+      is_action_of(audit.links, privileged[position], finding.action)
+    }
+}
+
 fn run_audit(options: Options) -> Audit {
+  // The findings are those of the history, the site and the windows that were read.
+  claim if succeeds {
+    any site.parse returned known {
+      any read_history returned history { is_audit_of(history, known, result) }
+    }
+  }
+
+  claim if succeeds {
+    any windows.parse returned approved {
+      every finding in result.findings {
+        finding == findings.judge(result.links, finding.action, approved)
+      }
+    }
+  }
+
   site_text = read_text(options.site)
   known = site.parse(site_text) catch e {
     fail BadInput { message: "{options.site.text()}: {e.reason}" }
@@ -70,6 +110,10 @@ fn run_audit(options: Options) -> Audit {
 }
 
 fn print_report(audit: Audit, as_json: Bool) {
+  claim if succeeds and as_json {
+    io.printed() == audit.findings.flat_map(finding => "{json_report.line(audit, finding)}\n".bytes)
+  }
+
   io.with_stdout(add => {
     if not as_json { return add(text_report.render(audit)) }
     for finding in audit.findings { add("{json_report.line(audit, finding)}\n") }
@@ -77,6 +121,16 @@ fn print_report(audit: Audit, as_json: Bool) {
 }
 
 fn main() -> u8 {
+  claim if cli.read<Options> returned _ { run_audit.calls.size == 1 }
+  claim if run_audit failed _ { result == 2 and print_report never called }
+  claim before print_report(printed, _) {
+    any run_audit returned audit { identical(printed, audit) }
+  }
+
+  claim every run_audit returned audit {
+    result == if not print_report returned _ { 3 } else if audit.is_all_clear() { 0 } else { 1 }
+  }
+
   options = cli.read<Options>("admin-trace") catch e { return cli.report(e) }
   audit = run_audit(options) catch e {
     return io.report(2, "admin-trace: {system.unquoted_line(e.message)}")
