@@ -87,5 +87,6 @@ expect Fields.parse("a=rm -rf b=2") fails BadRecord {
   reason: `expected name=value, but found "-rf"`,
 }
 
+expect Fields.parse("a=rm -rf") fails BadRecord { reason: `expected name=value, but found "-rf"` }
 expect Fields.parse(`a="open`) fails BadRecord { reason: "a= is badly quoted" }
 expect Fields.parse(`a="x"b=2`) fails BadRecord { reason: "a= is badly quoted" }

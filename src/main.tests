@@ -67,6 +67,8 @@ test "an input that can't be used gives its place and no report" with scenarios 
       == refused("bad.csv: line 2: the site file has no person Eve")
     expect run_command("--site bad.json --windows windows.csv bad")
       == refused("bad.json: shared_accounts is empty")
+    expect run_command("--site gone --windows windows.csv bad")
+      == refused("gone: no such file or folder")
     expect run_command(options).exit_code == 2
   })
 }

@@ -20,3 +20,17 @@ test "a link says which of its ends were logged" {
     "db session 2 attached to terminal t; start not logged, ended 2027-01-04T22:03:00Z  [log:3]",
   ]
 }
+
+test "a link whose start is missing cites the record that gave it away" {
+  log = """
+    1 db console session=1 account=admin key=key-ann
+    2 db end session=1
+    3 db action session=1 account=admin command=x
+    4 db disconnect from=10.0.0.3:4000 to=10.0.0.1:22
+    """
+  expect evidence_of(log).links.map(link => "{what(link)}; {when(link)}") == [
+    "db session 1: sign-in as admin at the console with key key-ann; 2027-01-04T22:01:00Z to 22:02:00Z  [log:1, log:2]",
+    "db session 1: held by someone unknown; start not logged, end not logged  [log:3]",
+    "db: someone connected from 10.0.0.3:4000 to 10.0.0.1:22; start not logged, ended 2027-01-04T22:04:00Z  [log:4]",
+  ]
+}

@@ -33,5 +33,11 @@ expect_text out 'By Alice Ng or Bob Ruiz'
 expect_exit 2 "$PROGRAM" $options missing
 expect_text err 'no such file or folder'
 
+# A report that's lost mustn't pass for one that was written.
+if [ -c /dev/full ]; then
+  expect_exit 3 sh -c '"$@" > /dev/full' sh "$PROGRAM" $options logs/*
+  expect_text err 'the report is incomplete'
+fi
+
 expect_exit 0 "$PROGRAM" --help
 expect_text out usage

@@ -1,0 +1,86 @@
+// Checks what's printed for a made-up world, from overlapping files, against what happened there.
+import json
+import ./audit { Audit }
+import ./findings { Verdict }
+import ./json_report
+import ./sample { evidence_of_files, minute }
+import ./text_report
+import ./windows { Window }
+import ./world { World, nobody, stranger }
+
+data TrueAction { record: Text, verdict: Verdict, person: Text? }
+
+fn approved_work() -> List<Window> {
+  [
+    Window { job: "CHG-1", person: "Ann", host: "db", start: minute(0), end: minute(100) },
+    Window { job: "CHG-2", person: "Bob", host: "app", start: minute(100), end: minute(900) },
+  ]
+}
+
+fn true_verdict(drivers: Set<Text>, at: Int, host: Str) -> Verdict {
+  if drivers.has(nobody) or drivers.has(stranger) { return :unknown_author }
+  [author] = drivers.keys() else return :several_candidates
+  match (author[..], host) {
+    ("job:backup", _) => :scheduled
+    ("Ann", "db") if at < 100 => :approved
+    ("Bob", "app") if 100 <= at < 900 => :approved
+    else => :outside_window
+  }
+}
+
+// The second file is the whole log, so it supplies just the lines that the first doesn't have.
+fn true_actions(world: World, first_file_size: Int) -> List<TrueAction> {
+  var actions = List<TrueAction>()
+  for index, line in world.log {
+    [at, host, "action", ..] = line.words().list() else continue
+    drivers = world.drivers[actions.size]
+    verdict = true_verdict(drivers, at.to_int() else panic("it's a minute"), host)
+    actions.push(TrueAction {
+      record: if index < first_file_size { "log:{index + 1}" } else { "log2:{index + 1}" },
+      verdict,
+      person: if verdict is :approved | :outside_window { drivers.keys()[0] } else { none },
+    })
+  }
+
+  actions
+}
+
+// Each action's record, after the heading that it's listed under.
+fn listed_in(report: Str) -> List<Text> {
+  var listed = List<Text>(), heading = ""
+  for line in report.lines() {
+    if Verdict.all.any(verdict => verdict.title == line) { heading = line }
+    if line.starts_with("  * ") { listed.push("{heading} [{line.cut_last('[').1 else ""}") }
+  }
+
+  listed
+}
+
+test "both reports list each action once, with its true verdict and author" (seed: u64) {
+  world = World.after(seed, steps: 200, steps_per_minute: 1, is_tidy: each(true, false))
+  half = world.log.size / 2
+  evidence = evidence_of_files([world.log[..half].join("\n"), world.log.join("\n")])
+  audit = Audit.of(evidence, approved_work())
+  expected = true_actions(world, half)
+
+  expect listed_in(text_report.render(audit)).sorted()
+    == expected.map(action => "{action.verdict.title} [{action.record}]").sorted()
+  expect expected == audit.findings.map(finding => {
+    written = json.parse(json_report.line(audit, finding))
+    TrueAction {
+      record: written.at("record").text(),
+      verdict: Verdict.from_name(written.at("verdict").text()) else panic("it's a verdict"),
+      person: written.at("person").opt_text(),
+    }
+  })
+}
+
+test "the made-up worlds reach every verdict" {
+  var reached = Set<Verdict>()
+  for seed in 0..10 {
+    world = World.after(u64(seed), steps: 200, steps_per_minute: 1)
+    for action in true_actions(world, 0) { reached.add(action.verdict) }
+  }
+
+  expect reached.size == Verdict.all.size
+}
