@@ -108,6 +108,7 @@ test "a detach just after the client's end isn't taken for a second attachment" 
     5 db detach session=a terminal=t
     """
   expect authors_of(log) == ["Ann"]
+  expect authors_of("{log}\n5 $act") == ["Ann", "(upstream_ended)"]
 }
 
 test "a detach by the next holder of a client's id doesn't end the last holder's attachment" {

@@ -8,6 +8,8 @@ import ./text_report
 import ./windows { Window }
 import ./world { World, nobody, stranger }
 
+const cast: List<Text> = ["Ann", "Bob", "Cy", "backup"]
+
 data TrueAction { record: Text, verdict: Verdict, person: Text? }
 
 fn approved_work() -> List<Window> {
@@ -45,12 +47,15 @@ fn true_actions(world: World, first_file_size: Int) -> List<TrueAction> {
   actions
 }
 
-// Each action's record, after the heading that it's listed under.
+// Each action's record, after the heading that it's listed under and those whom its headline names.
 fn listed_in(report: Str) -> List<Text> {
-  var listed = List<Text>(), heading = ""
+  var listed = List<Text>(), heading = "", named = ""
   for line in report.lines() {
     if Verdict.all.any(verdict => verdict.title == line) { heading = line }
-    if line.starts_with("  * ") { listed.push("{heading} [{line.cut_last('[').1 else ""}") }
+    if line.starts_with("By ") { named = "{cast.filter(name => line.contains(name))}" }
+    if line.starts_with("  * ") {
+      listed.push("{heading} {named} [{line.cut_last('[').1 else ""}")
+    }
   }
 
   listed
@@ -63,8 +68,13 @@ test "both reports list each action once, with its true verdict and author" (see
   audit = Audit.of(evidence, approved_work())
   expected = true_actions(world, half)
 
-  expect listed_in(text_report.render(audit)).sorted()
-    == expected.map(action => "{action.verdict.title} [{action.record}]").sorted()
+  var lines = List<Text>()
+  for index, action in expected {
+    named = cast.filter(name => world.drivers[index].any(driver => driver.ends_with(name)))
+    lines.push("{action.verdict.title} {named} [{action.record}]")
+  }
+
+  expect listed_in(text_report.render(audit)).sorted() == lines.sorted()
   expect expected == audit.findings.map(finding => {
     written = json.parse(json_report.line(audit, finding))
     TrueAction {

@@ -24,6 +24,12 @@ test "listed and loopback addresses are inside the site" {
   expect not sample.host_has_address("db", address("10.0.0.2"))
 }
 
+test "a server's IPv4 address may be listed in its IPv6 form" {
+  mapped = parse(site_json.replace("10.0.0.2", "::ffff:10.0.0.2"))
+  expect mapped.is_inside(address("10.0.0.2"))
+    and mapped.host_has_address("app", address("10.0.0.2"))
+}
+
 test "a credential that could name the wrong person is refused" {
   expect refusal(`["cy"]`, `["ann"]`) == "ann belongs to both Ann and Cy"
   expect refusal("key-bob", "key-ann") == "key-ann belongs to both Ann and Bob"
