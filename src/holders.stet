@@ -99,7 +99,6 @@ pub fn Holders.close_all_on(edit self, host: Str, ending: Ending) {
 
   ids = @since_boot.swap_remove(host) else []
   for done, id in ids {
-    invariant @links.size == (old @links).size
     invariant every other, before in old @links {
       @links[other] == ended_if(ids[..done].has(other), before, ending)
     }

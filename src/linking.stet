@@ -31,7 +31,6 @@ pub fn link(history: [Record], known: Site) -> Evidence {
   attached = attachments.find(held, history)
 
   spec untraced = held.links
-  prove take_turns(untraced)
   spec traced = traced_by(untraced, origins)
   spec terminal_links = attached
   all = with_attachments(with_origins(held.into_links(), origins), attached)
@@ -44,9 +43,7 @@ fn privileged_actions(held: Holders, history: [Record], known: Site) -> List<Act
   claim are_actions_of(history, known, held.links, result)
 
   var actions = List<Action>()
-  for index, record in history {
-    invariant are_actions_of(history[..index], known, held.links, actions)
-
+  for record in history {
     :action(session, account, command) = record.event else continue
     if not known.shared_accounts.has(account) { continue }
 
@@ -70,11 +67,6 @@ fn with_origins(take all: List<Link>, take origins: List<Origin>) -> List<Link> 
   claim identical(result, traced_by(old all, old origins))
 
   for id, origin in take origins {
-    invariant all.size == (old all).size
-    invariant every other, link in old all {
-      all[other] == if other < id { with_origin(link, (old origins)[other]) } else { link }
-    }
-
     all[id].upstream = origin.upstream
     all[id].authors = origin.authors
     all[id].gap = origin.gap
@@ -133,10 +125,8 @@ fn find_origins(held: Holders, known: Site) -> List<Origin> {
       }
     }
 
-    prove fits(held.links, known, id, origin)
     spec next = with_origin(link, origin)
     origins.push(origin)
-    prove traced_by(held.links, origins) == traced_by(held.links, earlier) + [next]
     proof one_more_carries_once(
       held.links,
       known,

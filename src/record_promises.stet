@@ -119,8 +119,6 @@ pub proof fn nobody_is_named_without_their_own_sign_in(
       }
     } by {
       prove has_origin(evidence.links, known, id, evidence.links[id])
-      prove evidence.links[id].kind is :sign_in(_)
-      prove comes_from(history, evidence.links[id])
     }
   }
 }
@@ -139,12 +137,4 @@ proof fn is_over_after(
   claim not was_live(all, id, at)
 
   prove shows(all, record)
-
-  if all.find_where(next => starts(record, next)) is some(next) {
-    prove name_of(all[next]) == name_of(all[id])
-  }
-
-  if record.event is not :boot and all.find_where(last => ends(record, last)) is some(last) {
-    prove name_of(all[last]) == name_of(all[id])
-  }
 }

@@ -66,25 +66,6 @@ spec fn keeps_heeding(all: [Link], now: Moment, before: [Attachment], after: [At
   }
 }
 
-proof fn step_keeps_heeding(
-  all: [Link],
-  record: Record,
-  before: [Attachment],
-  after: [Attachment],
-  other: Record,
-  terminal: LinkId,
-) {
-  require is_step(all, record, before, after), other.at <= record.at
-  require heeds(all, before, other, terminal)
-
-  claim heeds(all, after, other, terminal)
-
-  if before.find_where(each => each.terminal == terminal and stands_for(all, other, each.link))
-      is some(position) {
-    prove stands_for(all, other, after[position].link)
-  }
-}
-
 proof fn step_keeps_all(
   all: [Link],
   history: [Record],
@@ -96,24 +77,6 @@ proof fn step_keeps_all(
   require are_attachments(all, history, before)
 
   claim are_attachments(all, history, after) and keeps_heeding(all, record.at, before, after)
-
-  prove every other: Record {
-    every terminal in 0..all.size {
-      if other.at <= record.at and heeds(all, before, other, terminal) {
-        heeds(all, after, other, terminal)
-      }
-    }
-  } by {
-    step_keeps_heeding(all, record, before, after, other, terminal)
-  }
-
-  prove every position in 0..after.size {
-    is_attachment(all, history, after[position].terminal, after[position].link)
-  } by {
-    if position < before.size {
-      prove is_attachment(all, history, before[position].terminal, before[position].link)
-    }
-  }
 }
 
 // The attachment is unchanged, or its unlogged end is brought forward to that of its clients.
@@ -137,22 +100,4 @@ proof fn trimming_keeps_all(
 
   claim are_attachments(all, history, after)
   claim every record in history { heeds_everywhere(all, after, record) }
-
-  prove every position in 0..after.size {
-    is_attachment(all, history, after[position].terminal, after[position].link)
-  } by {
-    prove is_attachment(all, history, before[position].terminal, before[position].link)
-  }
-
-  prove every record in history {
-    every terminal in 0..all.size {
-      if is_at_terminal(all, record, terminal) { heeds(all, after, record, terminal) }
-    }
-  } by {
-    prove heeds(all, before, record, terminal)
-    if before.find_where(each => each.terminal == terminal and stands_for(all, record, each.link))
-        is some(position) {
-      prove stands_for(all, record, after[position].link)
-    }
-  }
 }

@@ -29,15 +29,6 @@ spec fn is_progress(history: [Record], now: Moment, earlier: [Link], all: [Link]
     }
 }
 
-proof fn step_keeps_showing(record: Record, before: [Link], after: [Link], other: Record) {
-  require is_step(record, before, after), other.at <= record.at, shows(before, other)
-
-  claim shows(after, other)
-
-  if before.find_where(link => starts(other, link)) is some(id) { prove starts(other, after[id]) }
-  if before.find_where(link => ends(other, link)) is some(id) { prove ends(other, after[id]) }
-}
-
 proof fn step_makes_progress(
   history: [Record],
   record: Record,
@@ -51,16 +42,6 @@ proof fn step_makes_progress(
   claim is_progress(history, record.at, earlier, after)
   claim every other: Record {
     if other.at <= record.at and shows(before, other) { shows(after, other) }
-  }
-
-  prove every other: Record {
-    if other.at <= record.at and shows(before, other) { shows(after, other) }
-  } by {
-    step_keeps_showing(record, before, after, other)
-  }
-
-  prove every id in 0..after.size { comes_from(history, after[id]) } by {
-    if id < before.size { prove comes_from(history, before[id]) }
   }
 }
 

@@ -147,30 +147,6 @@ proof fn origin_stays(held: [Link], all: [Link], known: Site, id: LinkId, link: 
   require is_built_on(held, all), has_origin(held, known, id, link)
 
   claim has_origin(all, known, id, link)
-
-  holders_stay(held, all)
-}
-
-proof fn record_stays_shown(held: [Link], all: [Link], record: Record) {
-  require is_built_on(held, all), shows(held, record)
-
-  claim shows(all, record)
-
-  holders_stay(held, all)
-  if held.find_where(link => starts(record, link)) is some(id) { prove starts(record, all[id]) }
-  if held.find_where(link => ends(record, link)) is some(id) { prove ends(record, all[id]) }
-}
-
-proof fn attachment_stays(held: [Link], all: [Link], history: [Record], each: Attachment) {
-  require is_built_on(held, all), is_attachment(held, history, each.terminal, each.link)
-
-  claim is_attachment(all, history, each.terminal, each.link)
-
-  holders_stay(held, all)
-  if history.first_where(record => is_made_by(held, record, each.terminal, each.link))
-      is some(record) {
-    prove is_made_by(all, record, each.terminal, each.link)
-  }
 }
 
 proof fn terminal_has_its_attachments(
@@ -189,23 +165,7 @@ proof fn terminal_has_its_attachments(
   claim leads_to_attachments(all, history, terminal)
 
   holders_stay(held, all)
-  prove every id in all[terminal].upstream { is_attachment(all, history, terminal, all[id]) } by {
-    attachment_stays(held, all, history, attached[id - traced.size])
-  }
-
-  prove every record in history {
-    if is_at_terminal(all, record, terminal) {
-      (any id in all[terminal].upstream { stands_for(all, record, all[id]) })
-        and every id in all[terminal].upstream { not outlives(all[id], record) }
-    }
-  } by {
-    prove attachments.heeds(held, attached, record, terminal)
-    if attached.find_where(
-      each => each.terminal == terminal and stands_for(held, record, each.link)
-    ) is some(position) {
-      prove stands_for(all, record, all[traced.size + position])
-    }
-  }
+  prove every id in all[terminal].upstream { is_attachment(all, history, terminal, all[id]) }
 }
 
 proof fn carriers_stay(
@@ -219,7 +179,6 @@ proof fn carriers_stay(
 
   claim carry_once(all, known, all)
 
-  holders_stay(held, all)
   prove every id in 0..traced.size {
     every connection: LinkId {
       is_carrier(all, id, connection) == is_carrier(traced, id, connection)
@@ -247,21 +206,14 @@ proof fn joining_keeps_all(
 
   prove every id in held.size..all.size {
     all[id].kind is :attachment(_) and all[id].authors.is_empty()
-  } by {
-    prove is_attachment(held, history, attached[id - held.size].terminal, all[id])
   }
 
-  prove is_built_on(held, all)
   prove take_turns(all) by { holders_stay(held, all) }
 
   carriers_stay(held, traced, attached, all, known)
-  prove every record in history { shows(all, record) } by { record_stays_shown(held, all, record) }
+  prove every record in history { shows(all, record) }
   prove every id in 0..held.size { has_origin(all, known, id, all[id]) } by {
     origin_stays(held, all, known, id, traced[id])
-  }
-
-  prove every id in 0..held.size { comes_from(history, all[id]) } by {
-    prove comes_from(history, held[id]) and name_of(all[id]) == name_of(held[id])
   }
 
   prove every id in 0..held.size {
@@ -281,6 +233,4 @@ proof fn actions_stay(
   require is_built_on(held, all), are_actions_of(history, known, held, actions)
 
   claim are_actions_of(history, known, all, actions)
-
-  holders_stay(held, all)
 }

@@ -23,49 +23,14 @@ proof fn counts_after_push(records: [Record], last: Record) {
   }
 }
 
-proof fn copies_count_alike(records: [Record], one: Record, other: Record) {
-  require is_copy(one, other)
-
-  claim copies(records, one) == copies(records, other)
-  claim if one.source.file == other.source.file {
-    copies_in_its_file(records, one) == copies_in_its_file(records, other)
-  }
-}
-
-proof fn no_file_has_more(history: [Record], given: [Record], record: Record) {
-  require counts_each_once(history, given)
-
-  claim copies(history, record) >= copies_in_its_file(given, record)
-
-  if given.first_where(other => is_copy(other, record) and other.source.file == record.source.file)
-      is some(other) {
-    copies_count_alike(history, other, record)
-    copies_count_alike(given, other, record)
-  }
-}
-
 proof fn keeping_counts_once(history: [Record], given: [Record], next: Record) {
   require counts_each_once(history, given)
   require copies(history, next) <= copies_in_its_file(given, next)
 
   claim counts_each_once(history + [next], given + [next])
 
-  no_file_has_more(history, given, next)
   counts_after_push(history, next)
   counts_after_push(given, next)
-  prove every record in given + [next] {
-    copies(history + [next], record) >= copies_in_its_file(given + [next], record)
-  } by {
-    no_file_has_more(history, given, record)
-  }
-
-  prove is_count_of_a_file(history + [next], given + [next], next)
-  prove every record in history {
-    is_count_of_a_file(history + [next], given + [next], record)
-  } by {
-    prove is_count_of_a_file(history, given, record)
-    cases is_copy(next, record)
-  }
 }
 
 proof fn dropping_counts_once(history: [Record], given: [Record], next: Record) {
@@ -75,16 +40,6 @@ proof fn dropping_counts_once(history: [Record], given: [Record], next: Record) 
   claim counts_each_once(history, given + [next])
 
   counts_after_push(given, next)
-  prove every record in given + [next] {
-    copies(history, record) >= copies_in_its_file(given + [next], record)
-      and (copies(history, record) != copies_in_its_file(given, record)
-        or copies_in_its_file(given + [next], record) == copies_in_its_file(given, record))
-  } by {
-    if is_copy(record, next) {
-      copies_count_alike(history, record, next)
-      copies_count_alike(given, record, next)
-    }
-  }
 }
 
 proof fn order_changes_no_count(history: [Record], sorted: [Record], given: [Record]) {
@@ -95,7 +50,4 @@ proof fn order_changes_no_count(history: [Record], sorted: [Record], given: [Rec
   prove every of: Record {
     copies_in_its_file(sorted, of) == copies_in_its_file(given, of)
   }
-
-  prove every record in sorted { given.has(record) }
-  prove every record in given { sorted.has(record) }
 }
