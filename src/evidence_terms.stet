@@ -2,8 +2,7 @@
 // none of the code that the claims are about.
 import ./attachment_terms { is_at_terminal, is_attachment, outlives, stands_for }
 import ./link_terms {
-  are_holders, comes_from, ends_after_start, held_at, is_assumed, name_of, port_of, shows,
-  take_turns,
+  are_holders, comes_from, ends_after_start, held_at, is_assumed, port_of, shows, take_turns,
 }
 import ./links { Action, Author, Evidence, Link, LinkId, Name }
 import ./records { Record, SignIn }

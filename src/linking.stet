@@ -3,16 +3,16 @@
 // come in any order, so a link may be listed before the one that it leads back to.
 part lemmas/linking
 
-import ./attachment_terms { is_at_terminal, is_attachment, is_made_by, outlives, stands_for }
+import ./attachment_terms { is_attachment }
 import ./attachments { Attachment }
 import ./evidence_terms {
   are_actions_of, are_links_of, carry_once, has_origin, hop_port, is_carrier, is_evidence_of,
-  is_privileged, is_sole_carrier, leads_to_attachments, leads_to_parent, leads_to_source,
+  is_sole_carrier, leads_to_attachments, leads_to_parent, leads_to_source,
 }
 import ./holders { Holders }
 import ./lifetimes
 import ./link_terms {
-  comes_from, ends, ends_after_start, held_at, is_assumed, name_of, shows, starts, take_turns,
+  comes_from, ends_after_start, held_at, is_assumed, name_of, shows, take_turns,
 }
 import ./links { Action, Author, Evidence, Gap, Link, LinkId, Name, port_name }
 import ./log_terms { is_in_order }

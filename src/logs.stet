@@ -3,9 +3,7 @@ part lemmas/logs
 
 import addr { Endpoint }
 import ./fields { BadRecord }
-import ./log_terms {
-  copies, copies_in_its_file, counts_each_once, is_copy, is_count_of_a_file, is_in_order,
-}
+import ./log_terms { copies, copies_in_its_file, counts_each_once, is_copy, is_in_order }
 import ./records { Event, Record, Source }
 import ./site { Site }
 

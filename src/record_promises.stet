@@ -1,11 +1,9 @@
 // The harms that must never happen, stated about the records themselves. Each goes all the way from
 // a history to the finding for an action.
-import ./attachment_terms { is_about, is_at_terminal, is_made_by, outlives }
+import ./attachment_terms { is_about, is_at_terminal, outlives }
 import ./evidence_terms { are_links_of, has_origin, leads_to_attachments }
 import ./findings { judge }
-import ./link_terms {
-  comes_from, ends, is_assumed, name_freed_by, name_of, name_taken_by, shows, starts,
-}
+import ./link_terms { is_assumed, name_freed_by, name_of, name_taken_by, shows, starts }
 import ./linking { link }
 import ./links { Action, Link, LinkId }
 import ./log_terms { is_in_order }
