@@ -37,6 +37,20 @@ test "when many records have the same time, nobody who could have acted is left 
   }
 }
 
+fn minute_of(line: Str) -> Str { line.cut(' ').0 }
+
+// A link is live all through the minute in which it begins or ends, so only the others are exact.
+test "a tie at one time never makes a wrong answer at another look sure" (seed: u64) {
+  set_time_limit(120s)
+  world = World.in_bursts(seed, bursts: 6, steps_per_minute: each(10, 20, 40))
+  busy = Set.of(world.log.filter(line => not line.contains(" action ")).map(minute_of))
+  found = answers(world.log)
+  for index, line in world.log.filter(line => line.contains(" action ")) {
+    if busy.has(minute_of(line)) or found[index].has_gap { continue }
+    expect found[index].candidates == world.drivers[index]
+  }
+}
+
 // Nothing can show a lost attach if its detach wasn't logged either, and README.md says so.
 test "whichever record is lost, nobody who could have acted is left out without a gap" (seed: u64) {
   set_time_limit(120s)
@@ -65,8 +79,7 @@ test "a lost record hides nobody even if the logs stop soon after it" (seed: u64
   world = World.after(seed, steps: 80, steps_per_minute: each(1, 5, 20), is_tidy: each(true, false))
   for lost, line in world.log {
     if line.contains(" action ") or line.contains(" attach ") { continue }
-    minute = line.cut(' ').0
-    rest = world.log[lost + 1..].filter(later => later.cut(' ').0 == minute)
+    rest = world.log[lost + 1..].filter(later => minute_of(later) == minute_of(line))
     for index, answer in answers(world.log[..lost] + rest) {
       expect hides_nobody(answer, world.drivers[index])
     }

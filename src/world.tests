@@ -36,6 +36,21 @@ pub fn World.after(seed: u64, steps: Int, steps_per_minute: Int, is_tidy: Bool =
   world
 }
 
+// The logs just stop, with whatever is running left open. After each busy minute comes a quiet one,
+// in which nothing changes and each terminal runs a command.
+pub fn World.in_bursts(seed: u64, bursts: Int, steps_per_minute: Int) -> World {
+  var world = World { rng: random.new(seed), steps_per_minute, is_tidy: false }
+  for _ in 0..bursts {
+    for _ in 0..steps_per_minute - 1 { world.step() }
+
+    world.step_count += 1
+    world.act_in_each_terminal()
+    world.step_count += steps_per_minute
+  }
+
+  world
+}
+
 fn World.step(edit self) {
   @step_count += 1
   host = @rng.below(hosts.size)
@@ -54,8 +69,12 @@ fn World.step(edit self) {
     17..=19 => @act(chosen)
     20 if @rng.below(4) == 0 => @open(here, :terminal([]), "terminal")
     21 if not @is_tidy and @rng.below(4) == 0 => @crash(host)
-    else => for terminal in @open_where(shell => shell.feed is :terminal(_)) { @act(terminal) }
+    else => @act_in_each_terminal()
   }
+}
+
+fn World.act_in_each_terminal(edit self) {
+  for terminal in @open_where(shell => shell.feed is :terminal(_)) { @act(terminal) }
 }
 
 fn World.act(edit self, index: Size) {
