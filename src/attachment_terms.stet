@@ -19,6 +19,17 @@ pub spec fn is_at_terminal(all: [Link], record: Record, terminal: LinkId) -> Boo
     and all[terminal].kind is :terminal
 }
 
+// No earlier terminal can have had the id at the attach's time, or else the attach is written after
+// this one's start.
+pub spec fn is_sure_of(all: [Link], attach: Record, terminal: LinkId) -> Bool {
+  terminal < all.size
+    and (attach.is_written_after(all[terminal].source) or every id in 0..terminal {
+      if held_at(all, id, Name.session(attach.host, all[terminal].session), attach.at) {
+        all[id].kind is not :terminal | :unknown_session
+      }
+    })
+}
+
 // An attach leads to just those who held the client's id at that time. A detach with no attach
 // leads only to holders of that id, and always leaves a gap.
 pub spec fn is_made_by(all: [Link], record: Record, terminal: LinkId, link: Link) -> Bool {
@@ -31,7 +42,13 @@ pub spec fn is_made_by(all: [Link], record: Record, terminal: LinkId, link: Link
     and if record.event is :attach(..) {
       link.start == record.at
         and are_holders(all, link.upstream, client, record.at)
-        and if link.upstream.is_empty() { link.gap == :no_parent } else { link.gap is none }
+        and if link.upstream.is_empty() {
+          link.gap == :no_parent
+        } else if is_sure_of(all, record, terminal) {
+          link.gap is none
+        } else {
+          link.gap == :terminal_reused
+        }
     } else {
       link.gap == :start_not_logged
     }

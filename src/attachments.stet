@@ -115,8 +115,23 @@ fn Attachments.attach(edit self, held: Holders, record: Record, take new: Attach
   claim heeds(held.links, @all, record, (old new).terminal)
 
   new.link.upstream = held.live_at(:session(record.host, new.link.session), record.at)
-  if new.link.upstream.is_empty() { new.link.gap = :no_parent }
+  if new.link.upstream.is_empty() {
+    new.link.gap = :no_parent
+  } else if may_be_for_earlier_terminal(held, record, new.terminal) {
+    new.link.gap = :terminal_reused
+  }
+
   @add(new)
+}
+
+// An attachment often has no detach if its terminal is killed. So one that's wrongly given to the
+// id's next terminal would last as long as its client does.
+fn may_be_for_earlier_terminal(held: Holders, attach: Record, id: LinkId) -> Bool {
+  terminal = held.links[id]
+  if attach.is_written_after(terminal.source) { return false }
+  held.live_at(:session(terminal.host, terminal.session), attach.at).any(other => {
+    other < id and held.links[other].kind is :terminal | :unknown_session
+  })
 }
 
 // A detach with no attach still shows that someone was there, perhaps all along. `new` is added to
