@@ -102,3 +102,15 @@ test "the order of separate logs, or of logs that were joined, says nothing with
     == ["Ann", "Ann"]
   expect authors_in_files([anns_end, "2 app boot\n{action_in_5}", anns_session]) == ["Ann"]
 }
+
+test "a second copy of part of a log doesn't change the order of its lines" {
+  bobs_start = "2 db console session=5 account=bob"
+  later = "3 db action session=5 account=admin command=x"
+  whole = "2 db console session=5 account=ann\n{anns_end}\n{bobs_start}\n{later}"
+  expect authors_in_files(["{anns_end}\n{bobs_start}\n{later}", whole]) == ["Bob"]
+}
+
+test "a second copy of part of a log doesn't hide that work was written after its session's end" {
+  part = "{anns_session}\n{anns_end}"
+  expect authors_in_files([part, "{part}\n{action_in_5}"]) == ["Ann (start_not_logged)"]
+}
