@@ -1,5 +1,6 @@
 // Compares what the program makes of a made-up world's logs with what really happened there.
-import ./sample { authors_in }
+import random
+import ./sample { authors_in, authors_in_files }
 import ./world { World, nobody, stranger }
 
 data Answer { candidates: Set<Text>, has_gap: Bool }
@@ -84,6 +85,22 @@ test "a lost record hides nobody even if the logs stop soon after it" (seed: u64
       expect hides_nobody(answer, world.drivers[index])
     }
   }
+}
+
+test "copies of parts of a log change no answer, wherever they're given" (seed: u64) {
+  set_time_limit(120s)
+  var rng = random.new(seed)
+  var log = copy World.after(seed, steps: 100, steps_per_minute: each(5, 20), is_tidy: false).log
+  _ = log.remove(rng.below(log.size))
+
+  whole = log.join("\n")
+  cut = rng.below(log.size)
+  word = [" db ", " end ", " terminal", " action "][rng.below(4)]
+  var files = [log[..cut], log[cut..], log.filter(line => line.contains(word))[..], log[..]].map(
+    lines => lines.join("\n")
+  )
+  rng.shuffle(edit files)
+  expect authors_in_files(files.map(file => file[..])) == authors_in(whole)
 }
 
 test "the made-up worlds reach the hard cases" {
