@@ -30,5 +30,6 @@
 - One broken branch makes the author unknown, even if another leads to a person. That includes a client left attached from a second terminal that nobody is attached to.
 - A scheduled job is known by its name, needs no window, and doesn't make the exit code 1. If it shares a terminal with a person, both are candidates.
 - If several of a person's windows are open, all are listed.
+- If one file has all of another's lines for a timestamp, in order, and more, it's the fuller one that's followed and cited.
 - A record that's in two files counts once. One that a single file has twice counts twice.
 - An empty value, as in `key=`, counts as a missing field.

@@ -55,7 +55,8 @@ fn own_end(event: Event) -> Endpoint? {
   }
 }
 
-// Puts the records in order of time. Those with equal times stay in the order they were given.
+// Puts the records in order of time. Those with equal times stay in the order they were given,
+// except that an excerpt gives way to the file that has more.
 pub fn merge(take logs: List<List<Record>>) -> List<Record> {
   claim is_in_order(result)
   claim counts_each_once(result, (old logs).flat_map(log => log))
@@ -65,10 +66,43 @@ pub fn merge(take logs: List<List<Record>>) -> List<Record> {
   spec given = all
   prove identical(given, (old logs).flat_map(log => log))
   all.sort_by(record => record.at)
+  excerpts = find_excerpts(all)
+  if not excerpts.is_empty() {
+    all.sort_by(record => (record.at, excerpts.has((record.at, record.source.file))))
+  }
+
   spec sorted = all
   history = without_repeats(all)
   proof order_changes_no_count(history, sorted, given)
   history
+}
+
+// The times at which a file has just some of the lines that another has. The first copy of a record
+// is the one that's kept, so such a file mustn't come first, or it would upset the other's order.
+fn find_excerpts(all: [Record]) -> Set<(Moment, Text)> {
+  var excerpts = Set<(Moment, Text)>()
+  for instant in all.chunks_by(record => record.at) {
+    parts = instant.chunks_by(record => record.source.file[..])
+    for part in parts {
+      if parts.any(other => is_excerpt(part, other)) {
+        excerpts.add((part[0].at, part[0].source.file))
+      }
+    }
+  }
+
+  excerpts
+}
+
+fn is_excerpt(part: [Record], whole: [Record]) -> Bool {
+  if part.size >= whole.size { return false }
+
+  var found = 0
+  for record in whole {
+    if record.host == part[found].host and record.event == part[found].event { found += 1 }
+    if found == part.size { return true }
+  }
+
+  false
 }
 
 // Exports often overlap, so a record counts as a repeat if an earlier file has it too. One file may

@@ -37,24 +37,33 @@ test "records are merged by time, and ties keep their order" {
 
 test "a record that two exports share counts once, and one that a log repeats counts twice" {
   action = "1Z db action session=1 account=admin command=ls"
-  expect merged([[action, action], [action, action, action]]) == "a:1 a:2 b:3"
+  expect merged([[action, action], [action, action, action]]) == "b:1 b:2 b:3"
+  expect merged([[action, "1Z db boot"], [action, action]]) == "a:1 a:2 b:2"
   expect merged([["1Z db boot"], ["1Z app boot", "2Z db boot"]]) == "a:1 b:1 b:2"
 }
 
 type Second = Int where 0 <= it <= 2
 type SmallLog = List<(Second, Bool)> where it.size <= 8
 
+fn is_left_after_removals(part: [(Second, Bool)], whole: [(Second, Bool)]) -> Bool {
+  first = part.first() else return true
+  whole.find(first) is some(at) and is_left_after_removals(part[1..], whole[at + 1..])
+}
+
 // The claims on `merge` count the copies. This also says which are kept, and in what order.
 test "a merge keeps the copies that no earlier file has, in order" (a: SmallLog, b: SmallLog) {
   var expected = List<Text>()
   for second in 0..=2 {
+    in_a = a.filter(entry => entry.0 == second)
+    in_b = b.filter(entry => entry.0 == second)
+    gives_way = in_a != in_b and is_left_after_removals(in_a, in_b)
     for index, entry in a {
-      if entry.0 == second { expected.push("a:{index + 1}") }
+      if entry.0 == second and not gives_way { expected.push("a:{index + 1}") }
     }
 
     for index, entry in b {
       is_new = b[..index].count(other => other == entry) >= a.count(other => other == entry)
-      if entry.0 == second and is_new { expected.push("b:{index + 1}") }
+      if entry.0 == second and (is_new or gives_way) { expected.push("b:{index + 1}") }
     }
   }
 

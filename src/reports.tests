@@ -63,7 +63,7 @@ fn listed_in(report: Str) -> List<Text> {
 
 test "both reports list each action once, with its true verdict and author" (seed: u64) {
   world = World.after(seed, steps: 200, steps_per_minute: 1, is_tidy: each(true, false))
-  half = world.log.size / 2
+  half = world.log.count(line => line.cut(' ').0.to_int() is some(at) and at < 100)
   evidence = evidence_of_files([world.log[..half].join("\n"), world.log.join("\n")])
   audit = Audit.of(evidence, approved_work())
   expected = true_actions(world, half)
