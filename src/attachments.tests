@@ -1,4 +1,4 @@
-import ./sample { authors_in }
+import ./sample { authors_in, authors_in_files }
 
 const ann_and_bob = """
   1 db console session=a account=ann
@@ -164,4 +164,16 @@ test "a terminal attached from inside itself leads to nobody new" {
     6 $act
     """
   expect authors_of(log) == ["Ann", "(circular)"]
+}
+
+test "a log that was rotated within one timestamp may be given newest first" {
+  older = """
+    {ann_and_bob}
+    2 db terminal session=t
+    2 db attach session=a terminal=t
+    2 db attach session=b terminal=t
+    5 db detach session=b terminal=t
+    """
+  newer = "5 db attach session=b terminal=t\n9 db action session=t account=admin command=x"
+  expect authors_in_files([newer, older]) == ["Ann Bob"]
 }
