@@ -103,6 +103,15 @@ test "copies of parts of a log change no answer, wherever they're given" (seed: 
   expect authors_in_files(files.map(file => file[..])) == authors_in(whole)
 }
 
+test "the pieces of a rotated log give the same answers in either order" (seed: u64) {
+  set_time_limit(120s)
+  log = World.after(seed, steps: 100, steps_per_minute: each(5, 20), is_tidy: false).log
+  var rng = random.new(seed)
+  cut = rng.below(log.size)
+  (older, newer) = (log[..cut].join("\n"), log[cut..].join("\n"))
+  expect authors_in_files([newer, older]) == authors_in_files([older, newer])
+}
+
 test "the made-up worlds reach the hard cases" {
   var all = List<Text>()
   for seed in 0..40 {
