@@ -18,7 +18,7 @@
 
 ## Other rules
 - A link is live at both its start and its end. So when a terminal, an id or a port changes hands at the action's own timestamp, both holders are candidates.
-- Records with equal times are paired in the order of the files on the command line, and then of their lines.
+- Records with equal times are paired in the order of their files, and then of their lines. Files go by their earliest record, then by their latest, and then by the command line.
 - A link with no logged end lasts until its id or port is used again or its host boots. An attachment also ends with its client.
 - An end with no start means that someone unknown held that id or port since its last holder. So does an action, a switch, a connection or an attach that uses an id after its end.
 - A detach ends only an attachment that its own client made. If the client's id changes hands at that very timestamp, it's taken as the earlier holder's. With no attach, it makes its client a candidate since their last detach, and the author unknown. A detach that's logged after its client's end is that of the id's last holder.

@@ -55,16 +55,19 @@ fn own_end(event: Event) -> Endpoint? {
   }
 }
 
-// Puts the records in order of time. Those with equal times stay in the order they were given,
-// except that an excerpt gives way to the file that has more.
+// Puts the records in order of time. Of those with equal times, an older file's come first, since a
+// log may be rotated within one time. But an excerpt gives way to the file that has more.
 pub fn merge(take logs: List<List<Record>>) -> List<Record> {
   claim is_in_order(result)
   claim counts_each_once(result, (old logs).flat_map(log => log))
 
+  logs.sort_by(log => span(log))
+  spec by_age = logs
   var all = List<Record>()
   for log in take logs { all.append(log) }
-  spec given = all
-  prove identical(given, (old logs).flat_map(log => log))
+  spec given = (old logs).flat_map(log => log)
+  prove identical(all, by_age.flat_map(log => log))
+  proof order_of_logs_loses_nothing(by_age, old logs)
   all.sort_by(record => record.at)
   excerpts = find_excerpts(all)
   if not excerpts.is_empty() {
@@ -75,6 +78,12 @@ pub fn merge(take logs: List<List<Record>>) -> List<Record> {
   history = without_repeats(all)
   proof order_changes_no_count(history, sorted, given)
   history
+}
+
+// The times of the log's earliest and latest records.
+fn span(log: [Record]) -> (Moment, Moment) {
+  times = log.map(record => record.at)
+  (times.min() else Moment.epoch(), times.max() else Moment.epoch())
 }
 
 // The times at which a file has just some of the lines that another has. The first copy of a record

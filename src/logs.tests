@@ -30,9 +30,11 @@ test "a record has to agree with the site file" {
     == "log:1: the site file doesn't give db the address 10.0.0.1"
 }
 
-test "records are merged by time, and ties keep their order" {
-  expect merged([["5Z db boot", "2Z db end session=2"], ["2Z db end session=1", "1Z db boot"]])
-    == "b:2 a:2 b:1 a:1"
+test "records are merged by time, and in a tie the older file comes first" {
+  newer: List<Text> = ["5Z db boot", "2Z db end session=2"]
+  expect merged([newer, ["2Z db end session=1", "1Z db boot"]]) == "b:2 b:1 a:2 a:1"
+  expect merged([newer, ["2Z db end session=1"]]) == "b:1 a:2 a:1"
+  expect merged([newer, ["2Z db end session=1", "5Z app boot"]]) == "a:2 b:1 a:1 b:2"
 }
 
 test "a record that two exports share counts once, and one that a log repeats counts twice" {
@@ -50,23 +52,39 @@ fn is_left_after_removals(part: [(Second, Bool)], whole: [(Second, Bool)]) -> Bo
   whole.find(first) is some(at) and is_left_after_removals(part[1..], whole[at + 1..])
 }
 
-// The claims on `merge` count the copies. This also says which are kept, and in what order.
-test "a merge keeps the copies that no earlier file has, in order" (a: SmallLog, b: SmallLog) {
-  var expected = List<Text>()
+// The positions of the lines that should be kept, with the names of their files.
+fn model_merge(older: (Text, SmallLog), newer: (Text, SmallLog)) -> Text {
+  (a, b) = (older.1, newer.1)
+  var kept = List<Text>()
   for second in 0..=2 {
     in_a = a.filter(entry => entry.0 == second)
     in_b = b.filter(entry => entry.0 == second)
     gives_way = in_a != in_b and is_left_after_removals(in_a, in_b)
     for index, entry in a {
-      if entry.0 == second and not gives_way { expected.push("a:{index + 1}") }
+      if entry.0 == second and not gives_way { kept.push("{older.0}:{index + 1}") }
     }
 
     for index, entry in b {
       is_new = b[..index].count(other => other == entry) >= a.count(other => other == entry)
-      if entry.0 == second and (is_new or gives_way) { expected.push("b:{index + 1}") }
+      if entry.0 == second and (is_new or gives_way) { kept.push("{newer.0}:{index + 1}") }
     }
   }
 
+  kept.join(" ")
+}
+
+fn age(log: SmallLog) -> (Int, Int) {
+  seconds = log.map(entry => Int(entry.0)).sorted()
+  (seconds.first() else 0, seconds.last() else 0)
+}
+
+// The claims on `merge` count the copies. This also says which are kept, and in what order.
+test "a merge keeps the copies that no older file has, in order" (a: SmallLog, b: SmallLog) {
   logs = [a, b].map(log => log.map(((second, id)) => "{second}Z db end session={id}"))
-  expect merged(logs) == expected.join(" ")
+  expect merged(logs)
+    == if age(a) <= age(b) {
+      model_merge(("a", a), ("b", b))
+    } else {
+      model_merge(("b", b), ("a", a))
+    }
 }

@@ -23,7 +23,7 @@ data Options {
   site: cli.File,     // the hosts, people and shared accounts, as JSON
   windows: cli.File,  // the approved maintenance windows, as CSV
   json: Bool,         // print a line of JSON for each action, in place of the report
-  logs: LogFiles,     // the logs, oldest first
+  logs: LogFiles,     // the logs, in any order
 }
 
 type LogFiles = List<cli.File> where it.size > 0

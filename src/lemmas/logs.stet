@@ -51,3 +51,23 @@ proof fn order_changes_no_count(history: [Record], sorted: [Record], given: [Rec
     copies_in_its_file(sorted, of) == copies_in_its_file(given, of)
   }
 }
+
+proof fn joining_adds_counts(logs: [List<Record>], record: Record) {
+  claim logs.flat_map(log => log).count_of(record) == logs.sum(log => log.count_of(record))
+
+  if logs.size > 0 { joining_adds_counts(logs[..logs.size - 1], record) }
+}
+
+proof fn order_of_logs_loses_nothing(sorted: [List<Record>], given: [List<Record>]) {
+  require is_permutation(sorted, given)
+
+  claim is_permutation(sorted.flat_map(log => log), given.flat_map(log => log))
+
+  prove every record: Record {
+    sorted.flat_map(log => log).count_of(record) == given.flat_map(log => log).count_of(record)
+  } by {
+    joining_adds_counts(sorted, record)
+    joining_adds_counts(given, record)
+    permutation_sum(sorted, given, log => log.count_of(record))
+  }
+}
