@@ -5,8 +5,10 @@ import ./world { World, nobody, stranger }
 
 data Answer { candidates: Set<Text>, has_gap: Bool }
 
-fn answers(log: [Text]) -> List<Answer> {
-  authors_in(log.join("\n")).map(text => {
+fn answers(log: [Text]) -> List<Answer> { answers_from([log.join("\n")]) }
+
+fn answers_from(files: [Str]) -> List<Answer> {
+  authors_in_files(files).map(text => {
     (names, gap) = text.cut('(')
     Answer { candidates: Set.of(names.words().map(name => "{name}")), has_gap: gap is not none }
   })
@@ -110,6 +112,47 @@ test "the pieces of a rotated log give the same answers in either order" (seed: 
   cut = rng.below(log.size)
   (older, newer) = (log[..cut].join("\n"), log[cut..].join("\n"))
   expect authors_in_files([newer, older]) == authors_in_files([older, newer])
+}
+
+// A file for each kind of record, except that an end is in the same file as its start.
+fn split_by_kind(log: [Text]) -> List<Text> {
+  var files = Map<Text, Text>(), started_in = Map<(Text, Text), Text>()
+  for line in log {
+    [_, host, kind, .., last_field] = line.words().list() else {
+      files.get_or_insert("boot", "").add("{line}\n")
+      continue
+    }
+
+    session = ("{host}", "{last_field}")
+    if kind is "login" | "console" | "switch" | "scheduled" | "terminal" {
+      started_in[session] = kind
+    }
+
+    file: Text = match kind {
+      "end" => started_in[session]
+      "attach" | "detach" => "terminal"
+      "disconnect" => "connect"
+      else => kind
+    }
+
+    files.get_or_insert(file, "").add("{line}\n")
+  }
+
+  files.values()
+}
+
+test "logs that are split by kind hide nobody, wherever they stop" (seed: u64) {
+  set_time_limit(120s)
+  world = World.in_bursts(seed, bursts: 6, steps_per_minute: each(40, 60))
+  for stop in 1..=world.log.size {
+    if world.log.get(stop) is some(next) and minute_of(next) == minute_of(world.log[stop - 1]) {
+      continue
+    }
+
+    for index, answer in answers_from(split_by_kind(world.log[..stop]).map(file => file[..])) {
+      expect hides_nobody(answer, world.drivers[index])
+    }
+  }
 }
 
 test "the made-up worlds reach the hard cases" {
