@@ -74,7 +74,12 @@ fn add_instant(edit held: Holders, instant: [Record], history: ProofOnly<List<Re
     invariant every done in instant { shows(held.links, done) }
 
     spec before = held.links
-    assume_holder(edit held, record)
+    if record.event is :end(id) {
+      assume_survivor(edit held, record, id)
+    } else {
+      assume_holder(edit held, record)
+    }
+
     proof step_makes_progress(history, record, earlier, before, held.links)
     spec between = held.links
     assume_terminal(edit held, record)
@@ -140,6 +145,27 @@ fn end_holder(edit held: Holders, record: Record, name: Name, take unknown: Link
   unknown.end = Ending.logged(record)
   unknown.gap = :start_not_logged
   held.open(name, unknown)
+}
+
+// Separate logs don't show what came first within one time. So if a holder got no end of its own,
+// the id's last end may have been meant for it, and then one that has just begun is still live.
+fn assume_survivor(edit held: Holders, end: Record, id: Str) {
+  proved require are_up_to(held.links, end.at)
+
+  claim is_step(end, (old held).links, held.links)
+
+  name: Name = :session(end.host, id)
+  if held.last_ending(name) != Ending.logged(end) { return }
+
+  holders = held.live_at(name, end.at)
+  lacks_an_end = holders.any(holder => held.links[holder].end?.is_logged == false)
+  is_order_unknown = holders.any(holder => {
+    held.links[holder].start == end.at and not end.is_written_after(held.links[holder].source)
+  })
+
+  if lacks_an_end and is_order_unknown {
+    held.open(name, Link { ..Link.new(end, id, :unknown_session), gap: :start_not_logged })
+  }
 }
 
 // An id that's used after its end shows an unknown holder too, even if the logs stop before theirs.
