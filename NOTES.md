@@ -32,5 +32,5 @@
 - A scheduled job is known by its name, needs no window, and doesn't make the exit code 1. If it shares a terminal with a person, both are candidates.
 - If several of a person's windows are open, all are listed.
 - If one file has all of another's lines for a timestamp, in order, and more, it's the fuller one that's followed and cited.
-- A record that's in two files counts once. One that a single file has twice counts twice.
+- A record that's in two files counts once. One that a single file has twice counts twice. What a file has before such a record stays before it.
 - An empty value, as in `key=`, counts as a missing field.

@@ -107,7 +107,7 @@ fn is_excerpt(part: [Record], whole: [Record]) -> Bool {
 
   var found = 0
   for record in whole {
-    if record.host == part[found].host and record.event == part[found].event { found += 1 }
+    if says_the_same(record, part[found]) { found += 1 }
     if found == part.size { return true }
   }
 
@@ -121,7 +121,7 @@ fn without_repeats(take all: List<Record>) -> List<Record> {
 
   claim is_in_order(result) and counts_each_once(result, old all)
 
-  var history = List<Record>(), tally = Tally { at: Moment.epoch() }
+  var history = List<Record>(), tally = Tally { at: Moment.epoch() }, last_kept_from = ""
   for index, record in take all {
     invariant is_in_order(history)
     invariant counts_each_once(history, (old all)[..index])
@@ -137,13 +137,33 @@ fn without_repeats(take all: List<Record>) -> List<Record> {
     proof counts_after_push(history, record)
     if tally.add(record) {
       proof keeping_counts_once(history, given, record)
+      if last_kept_from != record.source.file { last_kept_from = record.source.file }
       history.push(record)
     } else {
       proof dropping_counts_once(history, given, record)
+      spec before = history
+      if last_kept_from == record.source.file { keep_order_around(edit history, record) }
+      proof moving_changes_no_count(before, history, given + [record])
     }
   }
 
   history
+}
+
+// What a file has before a repeat has to come before the copy that's kept. Otherwise a session
+// could begin after its own end, and never end.
+fn keep_order_around(edit history: List<Record>, repeat: Record) {
+  proved require is_in_order(history) and every record in history { record.at <= repeat.at }
+
+  claim is_in_order(history) and is_permutation(history, old history)
+
+  kept = history.find_last_where(record => record.at == repeat.at and says_the_same(record, repeat))
+    else panic("a repeat has a copy")
+  history[kept..].sort_by(record => record.source.file != repeat.source.file)
+}
+
+fn says_the_same(one: Record, other: Record) -> Bool {
+  one.host == other.host and one.event == other.event
 }
 
 // How often each record of one time has been kept, and how often each file has given it.

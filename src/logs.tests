@@ -52,25 +52,40 @@ fn is_left_after_removals(part: [(Second, Bool)], whole: [(Second, Bool)]) -> Bo
   whole.find(first) is some(at) and is_left_after_removals(part[1..], whole[at + 1..])
 }
 
-// The positions of the lines that should be kept, with the names of their files.
-fn model_merge(older: (Text, SmallLog), newer: (Text, SmallLog)) -> Text {
-  (a, b) = (older.1, newer.1)
-  var kept = List<Text>()
-  for second in 0..=2 {
-    in_a = a.filter(entry => entry.0 == second)
-    in_b = b.filter(entry => entry.0 == second)
-    gives_way = in_a != in_b and is_left_after_removals(in_a, in_b)
-    for index, entry in a {
-      if entry.0 == second and not gives_way { kept.push("{older.0}:{index + 1}") }
-    }
+data Line { file: Text, number: Int, entry: (Second, Bool) }
 
-    for index, entry in b {
-      is_new = b[..index].count(other => other == entry) >= a.count(other => other == entry)
-      if entry.0 == second and (is_new or gives_way) { kept.push("{newer.0}:{index + 1}") }
+fn lines_at(second: Int, file: Str, log: SmallLog) -> List<Line> {
+  var lines = List<Line>()
+  for index, entry in log {
+    if entry.0 == second { lines.push(Line { file, number: index + 1, entry }) }
+  }
+
+  lines
+}
+
+fn model_instant(older: List<Line>, newer: List<Line>) -> List<Line> {
+  (a, b) = (older.map(line => line.entry), newer.map(line => line.entry))
+  if a != b and is_left_after_removals(a, b) { return newer }
+
+  // Each new line goes just before the first of the copies that follow it in its own file.
+  var places = older.map(line => (2 * line.number + 1, line)), place = 99
+  for index, line in reverse newer {
+    if b[..index].count(other => other == line.entry) >= a.count(other => other == line.entry) {
+      places.insert(0, (place, line))
+    } else if older.last_where(other => other.entry == line.entry) is some(kept) {
+      place = min(place, 2 * kept.number)
     }
   }
 
-  kept.join(" ")
+  places.sorted_by(pair => pair.0).map(pair => pair.1)
+}
+
+fn model_merge(older: (Text, SmallLog), newer: (Text, SmallLog)) -> Text {
+  kept = [0, 1, 2].flat_map(second => {
+    model_instant(lines_at(second, older.0, older.1), lines_at(second, newer.0, newer.1))
+  })
+
+  kept.map(line => "{line.file}:{line.number}").join(" ")
 }
 
 fn age(log: SmallLog) -> (Int, Int) {

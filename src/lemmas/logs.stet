@@ -71,3 +71,10 @@ proof fn order_of_logs_loses_nothing(sorted: [List<Record>], given: [List<Record
     permutation_sum(sorted, given, log => log.count_of(record))
   }
 }
+
+proof fn moving_changes_no_count(before: [Record], after: [Record], given: [Record]) {
+  require counts_each_once(before, given), is_permutation(after, before)
+
+  claim counts_each_once(after, given)
+  claim every of: Record { copies(after, of) == copies(before, of) }
+}
