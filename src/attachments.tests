@@ -119,6 +119,18 @@ test "a detach just after the client's end isn't taken for a second attachment" 
   expect authors_of("{log}\n5 $act") == ["Ann", "(upstream_ended)"]
 }
 
+test "a detach just after the terminal's end still shows that its client was there" {
+  log = """
+    2 db terminal session=t
+    2 db attach session=a terminal=t
+    3 $act
+    5 db end session=t
+    6 db detach session=a terminal=t
+    """
+  expect authors_of(log) == ["Ann"]
+  expect authors_of("{log}\n6 db detach session=b terminal=t") == ["Ann Bob (start_not_logged)"]
+}
+
 test "a detach by the next holder of a client's id doesn't end the last holder's attachment" {
   // Bob's detach comes either before his session's end or just after it.
   log = """
