@@ -1,6 +1,8 @@
 // The terms that the claims about attachments are stated in. They call none of the code that the
 // claims are about.
-import ./link_terms { are_holders, has_ended_by, held_at, name_of }
+import ./link_terms {
+  are_holders, has_begun_terminal, has_ended_by, held_at, is_last_terminal, name_of,
+}
 import ./links { Link, LinkId, Name }
 import ./records { Record }
 
@@ -12,11 +14,14 @@ pub spec fn is_about(record: Record, link: Link) -> Bool {
     and link.kind == :attachment(id)
 }
 
-// The record is an attach or a detach, and that terminal had the id that it names at the time.
+// The record is an attach or a detach, and that terminal had the id that it names at the time. A
+// detach may be logged late, so for that it's enough to be the last terminal that had the id.
 pub spec fn is_at_terminal(all: [Link], record: Record, terminal: LinkId) -> Bool {
   record.event is :attach(_, id) | :detach(_, id)
-    and held_at(all, terminal, Name.session(record.host, id), record.at)
-    and all[terminal].kind is :terminal
+    and has_begun_terminal(all, terminal, Name.session(record.host, id), record.at)
+    and (held_at(all, terminal, Name.session(record.host, id), record.at)
+      or (record.event is :detach(..)
+        and is_last_terminal(all, terminal, Name.session(record.host, id), record.at)))
 }
 
 // No earlier terminal can have had the id at the attach's time, or else the attach is written after

@@ -54,6 +54,17 @@ pub spec fn are_holders(all: [Link], ids: [LinkId], name: Name, at: Moment) -> B
   }
 }
 
+// The link is a terminal that had taken the name by that time, even if it had also ended.
+pub spec fn has_begun_terminal(all: [Link], id: LinkId, name: Name, at: Moment) -> Bool {
+  id < all.size and all[id].kind is :terminal and name_of(all[id]) == name and all[id].start <= at
+}
+
+pub spec fn is_last_terminal(all: [Link], id: LinkId, name: Name, at: Moment) -> Bool {
+  has_begun_terminal(all, id, name, at) and every other in 0..all.size {
+    if has_begun_terminal(all, other, name, at) { other <= id }
+  }
+}
+
 pub spec fn name_taken_by(record: Record) -> Name? {
   match record.event {
     :sign_in(id, _) | :switch(id, _, _) | :scheduled(id, _) | :terminal(id) =>
