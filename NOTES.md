@@ -22,7 +22,7 @@
 - A link with no logged end lasts until its id or port is used again or its host boots. An attachment also ends with its client.
 - An end with no start means that someone unknown held that id or port since its last holder. So does an action, a switch, a connection or an attach that uses an id after its end.
 - If an id changes hands at one timestamp, and its starts and ends aren't in one unbroken run of lines, an end may be paired with the wrong start. Where that leaves a holder with no end, the id counts as held by someone unknown from then on.
-- A detach ends only an attachment that its own client made. If the client's id changes hands at that very timestamp, it's taken as the earlier holder's. With no attach, it makes its client a candidate since their last detach, and the author unknown. A detach that's logged after its client's end is that of the id's last holder.
+- A detach ends only an attachment that its own client made. If the client's id changes hands at that very timestamp, it's taken as the earlier holder's. With no attach, it makes its client a candidate since their last detach, and the author unknown. A detach that's logged after its client's end is that of the id's last holder, and one after its terminal's end is from the last terminal with that id.
 - If a terminal's id changes hands at an attach's own timestamp, its client is only a candidate for the new terminal's work, unless the attach is written after that terminal's start, as in question 5.
 - A terminal whose start isn't in the logs gives candidates but never an author, since someone may have been attached all along. It gives none before its first logged attach.
 - A connection carries one sign-in. A second sign-in on the same port needs a connection of its own, and two connections that can't be told apart carry only two.

@@ -89,7 +89,7 @@ fn Attachments.add_record(
   claim heeds_everywhere(held.links, @all, record)
 
   (:attach(client, id) | :detach(client, id)) = record.event else return
-  terminals = held.terminals_at(:session(record.host, id), record.at)
+  terminals = terminals_of(held, record, id)
   for index, terminal in terminals {
     invariant are_attachments(held.links, history, @all) and are_up_to(@all, record.at)
     invariant keeps_heeding(held.links, record.at, old @all, @all)
@@ -106,6 +106,20 @@ fn Attachments.add_record(
 
     proof step_keeps_all(held.links, history, record, before, @all)
   }
+}
+
+// A detach may be logged just after its terminal's end, as it may after its client's.
+fn terminals_of(held: Holders, record: Record, id: Str) -> List<LinkId> {
+  proved require record.event is :attach(_, named) | :detach(_, named) and named == id
+
+  claim every terminal: LinkId {
+    result.has(terminal) == is_at_terminal(held.links, record, terminal)
+  }
+
+  name: Name = :session(record.host, id)
+  live = held.terminals_at(name, record.at)
+  if not live.is_empty() or record.event is :attach(..) { return live }
+  if held.last_terminal(name, record.at) is some(last) { [last] } else { [] }
 }
 
 fn Attachments.attach(edit self, held: Holders, record: Record, take new: Attachment) {

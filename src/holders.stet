@@ -1,5 +1,7 @@
 // Tracks which link held a reusable name, such as a session's id or a port, at each time.
-import ./link_terms { are_holders, ends_after_start, has_ended_by, is_up_to, name_of, take_turns }
+import ./link_terms {
+  are_holders, ends_after_start, has_ended_by, is_last_terminal, is_up_to, name_of, take_turns,
+}
 import ./links { Ending, Link, LinkId, Name }
 
 // Every session and connection.
@@ -158,4 +160,13 @@ pub fn Holders.last_begun(self, name: Name, at: Moment) -> LinkId? {
 
   ids = try @by_name.get(name)
   ids[..ids.partition_point(id => @links[id].start <= at)].last()
+}
+
+// The last terminal among those that had taken the name by that time.
+pub fn Holders.last_terminal(self, name: Name, at: Moment) -> LinkId? {
+  claim every id: LinkId { (result == id) == is_last_terminal(@links, id, name, at) }
+
+  ids = try @by_name.get(name)
+  begun = ids[..ids.partition_point(id => @links[id].start <= at)]
+  begun.last_where(id => @links[id].kind is :terminal)
 }
