@@ -94,6 +94,18 @@ test "a later use of an id shows that it may have changed hands at its end" {
     == ["Ann (start_not_logged)"]
 }
 
+test "an id that was in use before its first start doesn't pass that holder's work to the next" {
+  earlier = "0 db action session=5 account=admin command=x"
+  log = """
+    2 db switch session=6 parent=5 account=admin
+    2 db console session=5 account=ann
+    9 db action session=6 account=admin command=x
+    9 db action session=5 account=admin command=x
+    """
+  expect authors_in("{earlier}\n{log}") == ["(no_session)", "Ann (upstream_ended)", "Ann"]
+  expect authors_in("{earlier}\n1 db boot\n{log}") == ["(no_session)", "Ann", "Ann"]
+}
+
 // This is the limit that README.md gives: these are also the logs of Ann's own last command.
 test "the order of separate logs, or of logs that were joined, says nothing within one time" {
   earlier = "1 db action session=5 account=admin command=x"
