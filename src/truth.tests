@@ -155,6 +155,35 @@ test "logs that are split by kind hide nobody, wherever they stop" (seed: u64) {
   }
 }
 
+fn uses(line: Str, host: Str, id: Str) -> Bool {
+  words = line.words().list()
+  words[1] == host and match words[2] {
+    "switch" => words.has("parent={id}")
+    "action" | "connect" | "attach" => words.has("session={id}")
+    else => false
+  }
+}
+
+// The logs begin with the minute before the loss. If the session isn't used then, nothing shows it.
+test "a lost end hides nobody even if the logs begin just before it" (seed: u64) {
+  set_time_limit(120s)
+  world = World.after(seed, steps: 200, steps_per_minute: each(10, 20))
+  for lost, line in world.log {
+    [minute, host, "end", session] = line.words().list() else continue
+    earlier = world.log[..lost].filter(other => minute_of(other) != minute)
+    last = earlier.last() else continue
+    first = earlier.count(other => minute_of(other) != minute_of(last))
+    if not earlier[first..].any(use => uses(use, host, session.trim_prefix("session="))) {
+      continue
+    }
+
+    missed = world.log[..first].count(other => other.contains(" action "))
+    for index, answer in answers(world.log[first..lost] + world.log[lost + 1..]) {
+      expect hides_nobody(answer, world.drivers[missed + index])
+    }
+  }
+}
+
 test "the made-up worlds reach the hard cases" {
   var all = List<Text>()
   for seed in 0..40 {
