@@ -9,6 +9,7 @@ import ./link_terms {
 import ./log_terms { is_in_order }
 import ./links { Ending, Kind, Link, Name, port_name }
 import ./records { Event, Record }
+import ./strays { Strays }
 
 pub fn find(history: [Record]) -> Holders {
   proved require is_in_order(history)
@@ -16,7 +17,7 @@ pub fn find(history: [Record]) -> Holders {
   claim every link in result.links { comes_from(history, link) }
   claim every record in history { shows(result.links, record) }
 
-  var held = Holders.new()
+  var held = Holders.new(), unheld = Strays.new()
   instants = history.chunks_by(record => record.at)
   proof chunks_are_instants(history)
   for index, instant in instants {
@@ -33,7 +34,8 @@ pub fn find(history: [Record]) -> Holders {
       }
     }
 
-    add_instant(edit held, instant, proof_only(history))
+    add_instant(edit held, instant, unheld, proof_only(history))
+    note_strays(edit unheld, held, instant)
   }
 
   held
@@ -41,7 +43,12 @@ pub fn find(history: [Record]) -> Holders {
 
 // A boot goes first, so that it doesn't end a job that starts with the host. What's missing is
 // assumed last, since a record may be listed before the start that it needs.
-fn add_instant(edit held: Holders, instant: [Record], history: ProofOnly<List<Record>>) {
+fn add_instant(
+  edit held: Holders,
+  instant: [Record],
+  unheld: Strays,
+  history: ProofOnly<List<Record>>,
+) {
   proved require instant.size > 0
   proved require every record in instant { history.has(record) and record.at == instant[0].at }
   proved require is_progress(history, instant[0].at, held.links, held.links)
@@ -65,8 +72,11 @@ fn add_instant(edit held: Holders, instant: [Record], history: ProofOnly<List<Re
     invariant every done in instant[..index] { shows(held.links, done) }
 
     spec before = held.links
-    add(edit held, record)
+    assume_stray(edit held, record, unheld)
     proof step_makes_progress(history, record, earlier, before, held.links)
+    spec between = held.links
+    add(edit held, record)
+    proof step_makes_progress(history, record, earlier, between, held.links)
   }
 
   for record in instant {
@@ -180,6 +190,36 @@ fn assume_holder(edit held: Holders, use: Record) {
   if end.at < use.at or use.is_written_after(end.source) {
     unknown = Link.new(use, id, :unknown_session)
     held.open(name, Link { ..unknown, start: end.at, gap: :start_not_logged })
+  }
+}
+
+fn note_strays(edit unheld: Strays, held: Holders, instant: [Record]) {
+  for record in instant {
+    if record.event is :boot { unheld.forget(record.host) }
+  }
+
+  for use in instant {
+    id = session_used_by(use.event) else continue
+    if held.last_begun(:session(use.host, id), use.at) is none { unheld.add(use, id) }
+  }
+}
+
+// Whoever used an id before its first start may have held it until that very moment.
+fn assume_stray(edit held: Holders, start: Record, unheld: Strays) {
+  proved require are_up_to(held.links, start.at)
+
+  claim is_step(start, (old held).links, held.links)
+
+  (:sign_in(id, _) | :switch(id, _, _) | :scheduled(id, _) | :terminal(id)) =
+    start.event else return
+  source = unheld.first_use(start.host, id) else return
+  name: Name = :session(start.host, id)
+  if held.last_begun(name, start.at) is none {
+    held.open(name, Link {
+      ..Link.new(start, id, :unknown_session),
+      source,
+      gap: :start_not_logged,
+    })
   }
 }
 
