@@ -21,6 +21,14 @@ test "a bad line is refused with its number" {
   expect refusal("# note\n\n2027-01-04T22:00:00Z db end") == "log:3: session= is missing"
 }
 
+test "a stray tab or carriage return can't hide an action" {
+  action = "2027-01-04T22:00:00Z db action session=1 account=admin command=x"
+  expect refusal(action.replace("admin ", "admin\t "))
+    == "log:1: account= has a tab or a control character, so it has to be quoted"
+  expect refusal("# exported on Monday\r{action}\r")
+    == "log:1: a line has to end in LF or CR LF, and not in CR alone"
+}
+
 test "a record has to agree with the site file" {
   at = "2027-01-04T22:00:00Z"
   expect refusal("{at} db.example boot") == "log:1: the site file has no host db.example"
