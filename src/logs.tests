@@ -29,6 +29,25 @@ test "a stray tab or carriage return can't hide an action" {
     == "log:1: a line has to end in LF or CR LF, and not in CR alone"
 }
 
+test "whatever stands for a space or a line's end, a log is read the same or refused" {
+  log = """
+    #note
+    2027-01-04T22:00:00Z db console account=ann session=1 key=k
+    2027-01-04T22:00:01Z db attach terminal=t session=1
+    2027-01-04T22:00:02Z db action account=admin session=t command=x
+    """
+  at = each(0..log.size)
+  stray = each("\t", "\r", "\u{b}", "\u{c}", "\u{0}")
+  gap = match log[at] {
+    ' ' => each("{stray}", "{stray} ", " {stray}")
+    '\n' => each("\r", "{stray}\n")
+    else => return
+  }
+
+  found = parse("log", "{log[..at]}{gap}{log[at + 1..]}", sample_site()) catch _ { return }
+  expect found == parse("log", log, sample_site())
+}
+
 test "a record has to agree with the site file" {
   at = "2027-01-04T22:00:00Z"
   expect refusal("{at} db.example boot") == "log:1: the site file has no host db.example"
