@@ -45,6 +45,10 @@ fn value_size(text: Str) -> Int {
 }
 
 fn decode_value(name: Str, written: Str) -> Text {
+  if written.bytes.any(byte => byte < ' ') {
+    fail BadRecord { reason: "{name}= has a tab or a control character, which has to be escaped" }
+  }
+
   if not written.has('"') { return written }
   json.try_decode<Text>(written) else fail BadRecord { reason: "{name}= is badly quoted" }
 }

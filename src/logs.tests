@@ -24,7 +24,7 @@ test "a bad line is refused with its number" {
 test "a stray tab or carriage return can't hide an action" {
   action = "2027-01-04T22:00:00Z db action session=1 account=admin command=x"
   expect refusal(action.replace("admin ", "admin\t "))
-    == "log:1: account= has a tab or a control character, so it has to be quoted"
+    == "log:1: account= has a tab or a control character, which has to be escaped"
   expect refusal("# exported on Monday\r{action}\r")
     == "log:1: a line has to end in LF or CR LF, and not in CR alone"
 }

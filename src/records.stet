@@ -49,6 +49,10 @@ pub fn Record.is_written_after(self, other: Source) -> Bool {
 // Returns none for a blank line or a comment.
 pub fn parse(line: [u8], take source: Source) -> Record? {
   text = line.trim().utf8() else fail BadRecord { reason: "the line isn't UTF-8" }
+  if text.has('\r') {
+    fail BadRecord { reason: "a line has to end in LF or CR LF, and not in CR alone" }
+  }
+
   if text.is_empty() or text.starts_with("#") { return none }
 
   (stamp, after_stamp) = first_word(text)
