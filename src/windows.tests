@@ -26,3 +26,7 @@ test "a window that can't be right is refused" {
   expect refusal("person", "who").starts_with("person: there's no column with this name")
   expect refusal(`J."`, "J.") == "a quote isn't closed, on line 2"
 }
+
+test "a window isn't taken for the header" {
+  expect refusal("job,person,host,start,end,approved by\n", "") == "the header has no column job"
+}
