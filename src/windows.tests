@@ -30,3 +30,9 @@ test "a window that can't be right is refused" {
 test "a window isn't taken for the header" {
   expect refusal("job,person,host,start,end,approved by\n", "") == "the header has no column job"
 }
+
+test "a header that lacks any column is refused, with or without rows" {
+  column = each("job", "person", "host", "start", "end")
+  lines = sample_csv.replace(column, "other").lines()
+  expect parse(lines[..each(1, 2)].join("\n"), sample_site()) fails BadWindows { .. }
+}
