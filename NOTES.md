@@ -33,4 +33,5 @@
 - If several of a person's windows are open, all are listed.
 - If one file has all of another's lines for a timestamp, in order, and more, it's the fuller one that's followed and cited.
 - A record that's in two files counts once. One that a single file has twice counts twice. What a file has before such a record stays before it.
+- An empty windows file approves nothing. Any other needs its header.
 - An empty value, as in `key=`, counts as a missing field.

@@ -16,6 +16,7 @@ pub fn parse(text: Str, known: Site) -> List<Window> {
   var approved = List<Window>()
   {
     var rows = csv.named_reader(text, ',')
+    check_header(rows.names)
     while rows.next() {
       window = rows.decode<Window>(csv.RecordOptions { trim_cells: true })
       if problem_with(window, known) is some(problem) {
@@ -33,6 +34,16 @@ pub fn parse(text: Str, known: Site) -> List<Window> {
   }
 
   approved
+}
+
+// Rows would show a wrong header too, but a lone window with no header leaves none. An empty file
+// has no names, and approves nothing.
+fn check_header(names: [Text]) {
+  for column in csv.column_names<Window>() {
+    if not names.is_empty() and not names.any(name => name.trim() == column) {
+      fail BadWindows { reason: "the header has no column {column}" }
+    }
+  }
 }
 
 fn problem_with(window: Window, known: Site) -> Text? {

@@ -13,7 +13,7 @@ fn refusal(old_text: Str, new_text: Str) -> Text {
 test "windows are read by their columns' names, and other columns are ignored" {
   expect parse(sample_csv, sample_site())
     == [Window { job: "CHG-1", person: "Ann", host: "db", start: minute(10), end: minute(20) }]
-  expect parse("job,person,host,start,end\n", sample_site()).is_empty()
+  expect parse(each("job, person, host, start, end\n", ""), sample_site()).is_empty()
 }
 
 test "a window that can't be right is refused" {
@@ -23,7 +23,7 @@ test "a window that can't be right is refused" {
   expect refusal("22:20", "22:10") == "line 2: the window doesn't end after it starts"
   expect refusal("00Z", "00")
     == "end: must be a date and time, such as 2026-01-02T03:04:05Z, on line 2"
-  expect refusal("person", "who").starts_with("person: there's no column with this name")
+  expect refusal("person", "who") == "the header has no column person"
   expect refusal(`J."`, "J.") == "a quote isn't closed, on line 2"
 }
 
