@@ -59,16 +59,41 @@ pub spec fn is_made_by(all: [Link], record: Record, terminal: LinkId, link: Link
     }
 }
 
-pub spec fn have_ended_by(all: [Link], ids: [LinkId], at: Moment) -> Bool {
-  every id in ids { id < all.size and has_ended_by(all[id], at) }
+// The attachment's clients have ended by that time. If it has none, their id has passed on.
+pub spec fn is_client_gone(all: [Link], link: Link, at: Moment) -> Bool {
+  if link.upstream.is_empty() {
+    any next in all {
+      name_of(next) == Name.session(link.host, link.session) and link.start < next.start <= at
+    }
+  } else {
+    every id in link.upstream { id < all.size and has_ended_by(all[id], at) }
+  }
 }
 
-// A record made the attachment, and it lasts until another is about it or its clients have ended.
+// The record can give the attachment its end: a detach its own, and an attach one that's not
+// logged.
+pub spec fn can_end(record: Record, link: Link) -> Bool {
+  is_about(record, link)
+    and link.end is some(end)
+    and end.at == record.at
+    and (record.event is :detach(..) or not end.is_logged)
+}
+
+// A record made the attachment, and it lasts until a record ends it or its client has gone.
 pub spec fn is_attachment(all: [Link], history: [Record], terminal: LinkId, link: Link) -> Bool {
   (any record in history { is_made_by(all, record, terminal, link) })
     and (link.end is not some(end)
-      or have_ended_by(all, link.upstream, end.at)
-      or any record in history { is_about(record, link) and record.at == end.at })
+      or is_client_gone(all, link, end.at)
+      or any record in history { can_end(record, link) })
+}
+
+// Only a detach or the client's going ends the attachment at its start. Without this, the attach
+// that began it would pass for the record that ends it.
+pub spec fn outlasts_its_attach(all: [Link], link: Link) -> Bool {
+  link.end is not some(end)
+    or link.start < end.at
+    or (end.at == link.start and end.is_logged)
+    or is_client_gone(all, link, end.at)
 }
 
 // An attach starts this attachment, or a detach ends it. That's one of the detaching client's own,
@@ -77,7 +102,7 @@ pub spec fn stands_for(all: [Link], record: Record, link: Link) -> Bool {
   client = Name.session(link.host, link.session)
   is_about(record, link)
     and if record.event is :attach(..) {
-      link.start == record.at and link.gap != :start_not_logged
+      link.start == record.at and link.gap != :start_not_logged and outlasts_its_attach(all, link)
     } else {
       link.end is some(end) and end.at == record.at and end.is_logged and every id in 0..all.size {
         if held_at(all, id, client, record.at) {

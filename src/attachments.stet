@@ -3,7 +3,8 @@
 part lemmas/attachments
 
 import ./attachment_terms {
-  have_ended_by, is_about, is_at_terminal, is_attachment, is_made_by, outlives, stands_for,
+  can_end, is_about, is_at_terminal, is_attachment, is_client_gone, is_made_by, outlasts_its_attach,
+  outlives, stands_for,
 }
 import ./holders { Holders }
 import ./link_terms { are_holders, held_at, is_up_to, name_of }

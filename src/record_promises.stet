@@ -3,13 +3,13 @@
 import ./attachment_terms { is_about, is_at_terminal, outlives }
 import ./evidence_terms { are_links_of, has_origin, leads_to_attachments }
 import ./findings { judge }
-import ./link_terms { is_assumed, name_freed_by, name_of, name_taken_by, shows, starts }
+import ./link_terms { held_at, is_assumed, name_freed_by, name_of, name_taken_by, shows, starts }
 import ./linking { link }
-import ./links { Action, Link, LinkId }
+import ./links { Action, Link, LinkId, Name }
 import ./log_terms { is_in_order }
 import ./records { Record }
 import ./site { Site }
-import ./terms { names, was_live }
+import ./terms { is_in, names, was_live }
 import ./windows { Window }
 
 // The record shows that the link was over: its id or its port was given up or given out again, or
@@ -77,6 +77,54 @@ pub proof fn nobody_is_blamed_after_detaching(
       prove leads_to_attachments(evidence.links, history, terminal)
       prove every id in evidence.links[terminal].upstream {
         not outlives(evidence.links[id], detach)
+      }
+    }
+  }
+}
+
+// A detach of the attach's client id, or a later attach of it, from then until just before `at`.
+pub spec fn interrupts(record: Record, attach: Record, at: Moment) -> Bool {
+  attach.event is :attach(client, id)
+    and record.host == attach.host
+    and record.at < at
+    and ((record.event == :detach(client, id) and attach.at <= record.at)
+      or (record.event == attach.event and attach.at < record.at))
+}
+
+// Whoever has attached to a terminal, and is still there, is in every chain that the terminal is
+// in.
+pub proof fn nobody_at_a_terminal_is_overlooked(
+  history: [Record],
+  known: Site,
+  action: Action,
+  approved: [Window],
+  attach: Record,
+  terminal: LinkId,
+  client: LinkId,
+) {
+  require is_in_order(history), history.has(attach), attach.at <= action.at
+  require every record in history { not interrupts(record, attach, action.at) }
+
+  claim if link(history, known) returns evidence {
+    if judge(evidence.links, action, approved) returns finding {
+      if attach.event is :attach(id, _)
+          and is_at_terminal(evidence.links, attach, terminal)
+          and held_at(evidence.links, client, Name.session(attach.host, id), attach.at)
+          and was_live(evidence.links, client, action.at)
+          and is_in(finding.attribution.chain, terminal) {
+        is_in(finding.attribution.chain, client)
+      }
+    }
+  }
+
+  if link(history, known) returns evidence {
+    if attach.event is :attach(id, _)
+        and is_at_terminal(evidence.links, attach, terminal)
+        and held_at(evidence.links, client, Name.session(attach.host, id), attach.at)
+        and was_live(evidence.links, client, action.at) {
+      prove leads_to_attachments(evidence.links, history, terminal)
+      prove any behind in evidence.links[terminal].upstream {
+        was_live(evidence.links, behind, action.at) and evidence.links[behind].upstream.has(client)
       }
     }
   }

@@ -32,16 +32,27 @@ spec fn is_ready(all: [Link], record: Record, found: [Attachment], new: Attachme
 }
 
 spec fn may_end_at(all: [Link], record: Record, link: Link) -> Bool {
-  link.end is not some(end)
-    or have_ended_by(all, link.upstream, end.at)
-    or (is_about(record, link) and record.at == end.at)
+  link.end is not some(end) or is_client_gone(all, link, end.at) or can_end(record, link)
 }
 
 spec fn differ_only_in_end(before: Attachment, after: Attachment) -> Bool {
   after.terminal == before.terminal and after.link == Link { ..before.link, end: after.link.end }
 }
 
-// All that one record may do at a terminal: end an attachment that's open, and add one.
+spec fn is_replaced(found: [Attachment], each: Attachment) -> Bool {
+  any other in found {
+    other.terminal == each.terminal
+      and other.link.host == each.link.host
+      and other.link.session == each.link.session
+      and other.link.kind == each.link.kind
+      and other.link.start == each.link.start
+      and other.link.gap != :start_not_logged
+      and other.link.end is none
+  }
+}
+
+// All that one record may do at a terminal: end an attachment that's open, and add one. If it ends
+// one as soon as it began, another stands for the same attach.
 spec fn is_step(all: [Link], record: Record, before: [Attachment], after: [Attachment]) -> Bool {
   before.size <= after.size and every position, each in after {
     is_up_to(each.link, record.at)
@@ -49,7 +60,8 @@ spec fn is_step(all: [Link], record: Record, before: [Attachment], after: [Attac
         each == before[position]
           or (before[position].link.end is none
             and differ_only_in_end(before[position], each)
-            and may_end_at(all, record, each.link))
+            and may_end_at(all, record, each.link)
+            and (outlasts_its_attach(all, each.link) or is_replaced(after, each)))
       } else {
         is_made_by(all, record, each.terminal, each.link) and may_end_at(all, record, each.link)
       }
@@ -84,7 +96,7 @@ spec fn is_trimmed(all: [Link], before: Attachment, after: Attachment) -> Bool {
   after == before
     or (differ_only_in_end(before, after)
       and after.link.end is some(end)
-      and have_ended_by(all, after.link.upstream, end.at)
+      and is_client_gone(all, after.link, end.at)
       and (before.link.end is not some(was) or (not was.is_logged and end.at <= was.at)))
 }
 
