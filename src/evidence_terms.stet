@@ -117,7 +117,8 @@ pub spec fn are_links_of(history: [Record], known: Site, all: [Link]) -> Bool {
     and (every record in history { shows(all, record) })
     and every id, link in all {
       has_origin(all, known, id, link)
-        and (link.kind is :attachment(_) or (comes_from(history, link) and ends_after_start(link)))
+        and (link.kind is :attachment(_)
+          or (comes_from(history, all, id) and ends_after_start(link)))
         and (link.kind is not :terminal or leads_to_attachments(all, history, id))
     }
 }

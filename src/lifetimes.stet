@@ -4,7 +4,8 @@ part lemmas/lifetimes
 import time
 import ./holders { Holders }
 import ./link_terms {
-  comes_from, ends, is_assumed, is_up_to, name_freed_by, name_of, name_taken_by, shows, starts,
+  comes_from, ends, is_assumed, is_ended_by, is_up_to, name_freed_by, name_of, name_taken_by, shows,
+  starts,
 }
 import ./log_terms { is_in_order }
 import ./links { Ending, Kind, Link, Name, port_name }
@@ -14,14 +15,14 @@ import ./strays { Strays }
 pub fn find(history: [Record]) -> Holders {
   proved require is_in_order(history)
 
-  claim every link in result.links { comes_from(history, link) }
+  claim every id in 0..result.links.size { comes_from(history, result.links, id) }
   claim every record in history { shows(result.links, record) }
 
   var held = Holders.new(), unheld = Strays.new()
   instants = history.chunks_by(record => record.at)
   proof chunks_are_instants(history)
   for index, instant in instants {
-    invariant every link in held.links { comes_from(history, link) }
+    invariant every id in 0..held.links.size { comes_from(history, held.links, id) }
     invariant if index == 0 {
       held.links.is_empty()
     } else {

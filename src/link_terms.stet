@@ -117,10 +117,19 @@ pub spec fn ends(record: Record, link: Link) -> Bool {
     }
 }
 
+// A start ends a link only by giving its name to a later one, so it can't just end its own.
+pub spec fn is_ended_by(all: [Link], id: LinkId, record: Record) -> Bool {
+  id < all.size
+    and ends(record, all[id])
+    and (name_taken_by(record) is none
+      or any later in 0..all.size { id < later and starts(record, all[later]) })
+}
+
 // Neither the link's start nor its end was made up.
-pub spec fn comes_from(history: [Record], link: Link) -> Bool {
-  (is_assumed(link) or any record in history { starts(record, link) })
-    and (link.end is none or any record in history { ends(record, link) })
+pub spec fn comes_from(history: [Record], all: [Link], id: LinkId) -> Bool {
+  id < all.size
+    and (is_assumed(all[id]) or any record in history { starts(record, all[id]) })
+    and (all[id].end is none or any record in history { is_ended_by(all, id, record) })
 }
 
 // The record wasn't overlooked: a start has its link, an end has a link that ends there, and

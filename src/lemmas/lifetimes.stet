@@ -13,9 +13,10 @@ spec fn is_step(record: Record, before: [Link], after: [Link]) -> Bool {
         link == before[id]
           or (before[id].end is none
             and link == Link { ..before[id], end: link.end }
-            and ends(record, link))
+            and is_ended_by(after, id, record))
       } else {
-        (is_assumed(link) or starts(record, link)) and (link.end is none or ends(record, link))
+        (is_assumed(link) or starts(record, link))
+          and (link.end is none or is_ended_by(after, id, record))
       }
   }
 }
@@ -23,7 +24,7 @@ spec fn is_step(record: Record, before: [Link], after: [Link]) -> Bool {
 // What holds of the links all through an instant. They were `earlier` when it began.
 spec fn is_progress(history: [Record], now: Moment, earlier: [Link], all: [Link]) -> Bool {
   are_up_to(all, now)
-    and (every link in all { comes_from(history, link) })
+    and (every id in 0..all.size { comes_from(history, all, id) })
     and every record in history {
       if record.at <= now and shows(earlier, record) { shows(all, record) }
     }

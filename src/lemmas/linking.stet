@@ -196,7 +196,7 @@ proof fn joining_keeps_all(
   known: Site,
 ) {
   require take_turns(held)
-  require every link in held { comes_from(history, link) and ends_after_start(link) }
+  require every id, link in held { comes_from(history, held, id) and ends_after_start(link) }
   require every record in history { shows(held, record) }
   require attachments.are_attachments(held, history, attached)
   require every record in history { attachments.heeds_everywhere(held, attached, record) }
