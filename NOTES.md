@@ -3,9 +3,12 @@
 ## Open questions about the spec
 1. **What do the logs look like?** The spec names four kinds of log and no format. A stock auth.log doesn't say which session opened a connection or attached to a terminal, so the command reads one line format of its own, and the security team exports to that.
 2. **Who wrote a command that was started earlier?** An action belongs to whoever was attached when it ran. If Alice leaves `sleep 1h; reboot` in a terminal and Bob is attached an hour later, the logs point to Bob. Nothing in them tells the two cases apart. The same goes for a scheduled job that runs in a terminal, unless its actions carry its own session, or it's logged as attached.
-3. **How far apart may the servers' clocks be?** They're taken to agree, and no tolerance is allowed, since one would count links that weren't live.
+3. **How far apart may the servers' clocks be?** They're taken to agree, and no tolerance is allowed, since one would count links that weren't live. Times are also taken as exact, so **all logs need the same precision**. If Bob's detach is logged as 22:00:05 and an action as 22:00:05.300, he counts as gone, and Alice is named alone. The alternative is to round every time down to whole seconds, which gives more ties.
 4. **What does a window approve?** One person, on one host, for one stretch of time, under any shared account. It doesn't say which commands they may run.
-5. **Are the lines within one timestamp in the order that things happened?** They're taken to be, within an unbroken run of such lines in one file. So an action that's written there after its session's end has an unknown author, since the id may have passed to someone whose sign-in was lost. That's the safer reading, but an export that puts ends before actions will show a session's last second of work as unknown.
+5. **Are the lines within one timestamp in the order that things happened?** They're taken to be, within an unbroken run of such lines in one file. So an action that's written there after its session's end has an unknown author, since the id may have passed to someone whose sign-in was lost. That's the safer reading, but an export that puts ends before actions will show a session's last second of work as unknown. Apart from pairing starts with ends, the order never rules a link out. So an action that's written just before an attach or a sign-in still goes to that person, and a session that's written just before its host's boot outlives it, since a job may be logged ahead of the boot that started it. The alternative is to trust the order in these cases too.
+6. **Is a line that two files have at one timestamp the same event?** It's taken to be, since exports overlap. But if a log is rotated between two identical lines, one is lost: a command that was run twice is reported once, and Bob is dropped from a terminal if he attaches, detaches and attaches again. The alternative is to forbid overlap, or to number each host's records in the export.
+7. **Does a terminal that's only attached from inside itself count as unattended?** Its own work has an unknown author. But if it's also a client of Alice's terminal, she's still named for the work there, whereas a plainly unattended one would make the author unknown. The alternative is to require every branch to end at a person or a job.
+8. **May two servers have the same address?** It's allowed, as for one that moves between them. If both use it at once, as with a container bridge, their connections on the same ports are confused. The alternative is to refuse such a site file.
 
 ## Rules that must always hold
 1. Nobody is named for an action just because they were signed in. A chain of logged links has to lead from the action to them.

@@ -42,8 +42,8 @@ pub fn find(history: [Record]) -> Holders {
   held
 }
 
-// A boot goes first, so that it doesn't end a job that starts with the host. What's missing is
-// assumed last, since a record may be listed before the start that it needs.
+// A boot goes first, so that it doesn't end a job that starts with the host. What this instant
+// shows to be missing is assumed last, since a record may be listed before the start that it needs.
 fn add_instant(
   edit held: Holders,
   instant: [Record],

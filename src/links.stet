@@ -25,7 +25,7 @@ pub type Kind =
   | connection(Route)
   | terminal
   | attachment(terminal: Text)
-  | unknown_session            // one whose start wasn't logged, but that was used or seen to end
+  | unknown_session            // one that was used or seen to end, but has no start that fits
   | unknown_connection(Route)  // one of which only the end was logged
 
 // If `is_logged` is false, the link's own end is missing, and `source` is a record that it can't
