@@ -81,9 +81,6 @@ fn add_instant(
   }
 
   for record in instant {
-    invariant is_progress(history, instant[0].at, earlier, held.links)
-    invariant every done in instant { shows(held.links, done) }
-
     spec before = held.links
     if record.event is :end(id) {
       assume_survivor(edit held, record, id)

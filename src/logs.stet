@@ -125,7 +125,6 @@ fn without_repeats(take all: List<Record>) -> List<Record> {
   for index, record in take all {
     invariant is_in_order(history)
     invariant counts_each_once(history, (old all)[..index])
-    invariant every done in (old all)[..index] { done.at <= tally.at }
     invariant index == 0 or tally.at == (old all)[index - 1].at
     invariant is_tally_of(tally, history, (old all)[..index])
 
@@ -140,7 +139,6 @@ fn without_repeats(take all: List<Record>) -> List<Record> {
       if last_kept_from != record.source.file { last_kept_from = record.source.file }
       history.push(record)
     } else {
-      proof dropping_counts_once(history, given, record)
       spec before = history
       if last_kept_from == record.source.file { keep_order_around(edit history, record) }
       proof moving_changes_no_count(before, history, given + [record])

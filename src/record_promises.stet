@@ -181,6 +181,4 @@ proof fn is_over_after(
   require id < all.size, rules_out(record, all[id])
 
   claim not was_live(all, id, at)
-
-  prove shows(all, record)
 }

@@ -33,15 +33,6 @@ proof fn keeping_counts_once(history: [Record], given: [Record], next: Record) {
   counts_after_push(given, next)
 }
 
-proof fn dropping_counts_once(history: [Record], given: [Record], next: Record) {
-  require counts_each_once(history, given)
-  require copies(history, next) > copies_in_its_file(given, next)
-
-  claim counts_each_once(history, given + [next])
-
-  counts_after_push(given, next)
-}
-
 proof fn order_changes_no_count(history: [Record], sorted: [Record], given: [Record]) {
   require counts_each_once(history, sorted), is_permutation(sorted, given)
 
@@ -66,6 +57,7 @@ proof fn order_of_logs_loses_nothing(sorted: [List<Record>], given: [List<Record
   prove every record: Record {
     sorted.flat_map(log => log).count_of(record) == given.flat_map(log => log).count_of(record)
   } by {
+    // Each count is a sum over the logs, and a sum is the same in any order.
     joining_adds_counts(sorted, record)
     joining_adds_counts(given, record)
     permutation_sum(sorted, given, log => log.count_of(record))
