@@ -3,7 +3,7 @@
 import ./attachment_terms { is_about, is_at_terminal, outlives }
 import ./evidence_terms { are_links_of, has_origin, leads_to_attachments }
 import ./findings { judge }
-import ./link_terms { held_at, is_assumed, name_freed_by, name_of, name_taken_by, shows, starts }
+import ./link_terms { held_at, is_assumed, name_freed_by, name_of, name_taken_by, starts }
 import ./linking { link }
 import ./links { Action, Link, LinkId, Name }
 import ./log_terms { is_in_order }
