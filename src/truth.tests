@@ -184,6 +184,17 @@ test "a lost end hides nobody even if the logs begin just before it" (seed: u64)
   }
 }
 
+test "a terminal whose start is lost hides nobody, however long it's left running" (seed: u64) {
+  set_time_limit(120s)
+  world = World.in_bursts(seed, bursts: 10, steps_per_minute: each(10, 30))
+  for lost, line in world.log {
+    if not line.contains(" terminal session=") { continue }
+    for index, answer in answers(world.log[..lost] + world.log[lost + 1..]) {
+      expect hides_nobody(answer, world.drivers[index])
+    }
+  }
+}
+
 test "the made-up worlds reach the hard cases" {
   var all = List<Text>()
   for seed in 0..40 {
