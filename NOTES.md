@@ -22,7 +22,7 @@
 ## Other rules
 - A link is live at both its start and its end. So when a terminal, an id or a port changes hands at the action's own timestamp, both holders are candidates.
 - Records with equal times are paired in the order of their files, and then of their lines. Files go by their earliest record, then by their latest, and then by the command line.
-- A link with no logged end lasts until its id or port is used again or its host boots. An attachment also ends with its client.
+- A link with no logged end lasts until its id or port is used again or its host boots. An attachment also ends with its client, though if that's someone unknown, only with their logged end.
 - An end with no start means that someone unknown held that id or port since its last holder. So does an action, a switch, a connection or an attach that uses an id after its end. One that uses an id before its first start makes someone unknown a holder at that start's timestamp, unless the host booted in between.
 - If an id changes hands at one timestamp, and its starts and ends aren't in one unbroken run of lines, an end may be paired with the wrong start. Where that leaves a holder with no end, the id counts as held by someone unknown from then on.
 - A detach ends only an attachment that its own client made. If the client's id changes hands at that very timestamp, it's taken as the earlier holder's. With no attach, it makes its client a candidate since their last detach, and the author unknown. A detach that's logged after its client's end is that of the id's last holder, and one after its terminal's end is from the last terminal with that id.

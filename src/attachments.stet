@@ -223,6 +223,9 @@ fn Attachments.add(edit self, take new: Attachment) {
 fn end_with_client(edit link: Link, held: Holders) {
   client = link.upstream.max() else return
   client_end = held.links[client].end else return
+
+  // What seems to take an unknown holder's id may be that same holder, as a terminal in use is.
+  if held.links[client].kind is :unknown_session and not client_end.is_logged { return }
   if link.end is some(end) and (end.is_logged or end.at <= client_end.at) { return }
   link.end = Ending { ..client_end, is_logged: false }
 }
