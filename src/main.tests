@@ -80,3 +80,74 @@ test "a reader that goes away ends the tool with 141" with scenarios {
     expect process.wait_for_exit(1m) == 141
   })
 }
+
+// Runs the command on logs named a, b and so on, whose times leave out the date.
+fn run_on(logs: [Str], flags: Str = "--json") -> CommandResult {
+  names = ["a", "b", "c"][..logs.size]
+  for index, log in logs {
+    lines =
+      log.lines().map(line => if line.starts_with("#") { "{line}" } else { "2027-01-04T{line}" })
+    write_file("{names[index]}", lines.join("\n"))
+  }
+
+  run_command("{flags} {options} {names.join(" ")}")
+}
+
+// Each action's verdict and candidates, and then its gap if it has one.
+fn verdicts(result: CommandResult) -> List<Text> {
+  result.stdout.lines().map(line => {
+    action = json.parse(line)
+    names = action.at("candidate_people").items().list()
+      + action.at("candidate_scheduled_jobs").items().list()
+    gap = if action.at("gap").opt_text() is some(name) { " ({name})" } else { "" }
+    "{action.at("verdict").text()}: {names.map(name => "{name.text()}").join(", ")}{gap}"
+  })
+}
+
+const alice_and_bob_share_t = """
+  22:00:00Z core console session=1 account=alice
+  22:00:01Z core console session=2 account=bob
+  22:00:02Z core terminal session=t
+  22:00:02Z core attach session=1 terminal=t
+  22:00:03Z core attach session=2 terminal=t
+  """
+
+fn mixed_precision(odd: Str, first: Str) -> CommandResult {
+  refused("{odd}: the time's precision differs from that of {first}; cut the finer times to match")
+}
+
+test "a detach in whole seconds isn't compared with an action in milliseconds" with scenarios {
+  terminals = "{alice_and_bob_share_t}\n22:00:05Z core detach session=2 terminal=t"
+  actions = "22:00:05.300Z core action session=t account=admin command=wipe"
+  with_example(() => {
+    expect run_on([terminals, actions]) == mixed_precision("b:1", "a:1")
+  })
+}
+
+test "precision is counted as written, in records of any kind and not in comments" with scenarios {
+  log = """
+    # exported 22:10:00.5
+    22:00:00.120Z core console session=1 account=alice
+    22:00:01.250Z core action session=1 account=admin command=ls
+    22:00:02.25Z core action session=1 account=alice command=ls
+    22:00:03Z core end session=1
+    """
+  with_example(() => { expect run_on([log]) == mixed_precision("a:4", "a:2") })
+}
+
+test "logs that all have milliseconds are compared exactly, whatever the windows have"
+    with scenarios {
+  terminals = """
+    {alice_and_bob_share_t.replace("Z", ".000Z")}
+    22:00:05.700Z core detach session=2 terminal=t
+    """
+  actions = """
+    22:00:05.300Z core action session=t account=admin command=wipe
+    22:00:05.701+00:00 core action session=t account=admin command=restart
+    """
+  with_example(() => {
+    result = run_on([terminals, actions])
+    expect result.exit_code == 1
+    expect verdicts(result) == ["several_candidates: Alice Ng, Bob Ruiz", "approved: Alice Ng"]
+  })
+}
