@@ -8,6 +8,13 @@ pub spec fn is_in_order(history: [Record]) -> Bool {
   }
 }
 
+// Each record of one log has as many digits after the seconds as each record of the other.
+pub spec fn are_equally_precise(one: [Record], other: [Record]) -> Bool {
+  every a in one {
+    every b in other { a.precision == b.precision }
+  }
+}
+
 // They say the same thing, wherever they were read.
 pub spec fn is_copy(record: Record, of: Record) -> Bool {
   record.at == of.at and record.host == of.host and record.event == of.event

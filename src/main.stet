@@ -9,6 +9,7 @@ import ./evidence_terms { are_links_of, is_action_of, is_privileged }
 import ./findings
 import ./json_report
 import ./linking
+import ./log_terms { are_equally_precise }
 import ./logs
 import ./promises
 import ./record_promises
@@ -44,6 +45,13 @@ fn read_history(files: [cli.File], known: Site) -> List<Record> {
         name == file.text()
           and any logs.merge(given) returned merged { given.has(log) and merged == result }
       }
+    }
+  }
+
+  // Logs of mixed precision are never accepted, even if the odd record is only a repeat.
+  claim if succeeds {
+    every logs.parse returned one {
+      every logs.parse returned other { are_equally_precise(one, other) }
     }
   }
 

@@ -151,3 +151,45 @@ test "logs that all have milliseconds are compared exactly, whatever the windows
     expect verdicts(result) == ["several_candidates: Alice Ng, Bob Ruiz", "approved: Alice Ng"]
   })
 }
+
+type Precision = Int where 0 <= it <= 12
+type LogNumber = Int where 0 <= it <= 2
+
+data DrawnLine {
+  log: LogNumber,
+  is_odd: Bool,
+  is_comment: Bool,
+  is_earlier: Bool,
+  has_offset: Bool,
+}
+
+type DrawnLines = List<DrawnLine> where it.size <= 8
+
+// Many of the records are repeats, and the order of their times isn't the order that they're read
+// in.
+test "logs get a report just if all their records have the first one's precision" (
+  usual: Precision,
+  odd: Precision,
+  drawn: DrawnLines,
+) with scenarios {
+  var logs: List<Text> = ["", "", ""], records_read = List<(Text, Precision)>()
+  for line in drawn.sorted_by(line => line.log) {
+    precision = if line.is_odd { odd } else { usual }
+    seconds = if line.is_earlier { "04" } else { "05" }
+    fraction = if precision == 0 { "" } else { ".{"0".repeat(precision)}" }
+    offset = if line.has_offset { "+00:00" } else { "Z" }
+    if line.is_comment { logs[line.log].add("# ") }
+    logs[line.log].add("22:00:{seconds}{fraction}{offset} core end session=1.5\n")
+    place = "{["a", "b", "c"][line.log]}:{logs[line.log].count("\n")}"
+    if not line.is_comment { records_read.push((place, precision)) }
+  }
+
+  with_example(() => {
+    result = run_on(logs.map(log => log[..]), flags: "")
+    if records_read.first_where(record => record.1 != records_read[0].1) is some((place, _)) {
+      expect result == mixed_precision(place, records_read[0].0)
+    } else {
+      expect result.exit_code == 0 and result.stdout.starts_with("0 actions")
+    }
+  })
+}

@@ -33,6 +33,7 @@ pub type Event =
 
 pub data Record {
   at: Moment,
+  precision: Size,  // how many digits its time has after the seconds, as written
   host: Text,
   event: Event,
   source: Source,
@@ -67,7 +68,12 @@ pub fn parse(line: [u8], take source: Source) -> Record? {
   var fields = Fields.parse(after_kind)
   event = read_event(kind, edit fields)
   fields.finish()
-  Record { at, host, event, run_start: source.line, source }
+  Record { at, precision: precision_of(stamp), host, event, run_start: source.line, source }
+}
+
+fn precision_of(stamp: Str) -> Size {
+  (_, some(fraction)) = stamp.cut('.') else return 0
+  fraction.bytes.find_where(byte => not byte.is_digit()) else panic("a time ends with its offset")
 }
 
 fn first_word(text: Str) -> (Str, Str) {

@@ -33,8 +33,9 @@ test "each kind of record is read" {
 }
 
 test "a time or an address is the same however it's spelled" {
-  expect record_of("2027-01-04T17:00:00.5-05:00  db  boot")
-    == record_of("2027-01-04T22:00:00.500Z db boot")
+  short = record_of("2027-01-04T17:00:00.5-05:00  db  boot") else panic("the line isn't blank")
+  expect short.precision == 1
+  expect record_of("2027-01-04T22:00:00.500Z db boot") == Record { ..short, precision: 3 }
   expect event_of("disconnect from=[::ffff:10.0.0.1]:4000 to=[FD00:0::2]:22")
     == :disconnect(route_of("10.0.0.1:4000", "[fd00::2]:22"))
 }
