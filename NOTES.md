@@ -3,7 +3,7 @@
 ## Open questions about the spec
 1. **What do the logs look like?** The spec names four kinds of log and no format. A stock auth.log doesn't say which session opened a connection or attached to a terminal, so the command reads one line format of its own, and the security team exports to that.
 2. **Who wrote a command that was started earlier?** An action belongs to whoever was attached when it ran. If Alice leaves `sleep 1h; reboot` in a terminal and Bob is attached an hour later, the logs point to Bob. Nothing in them tells the two cases apart. The same goes for a scheduled job that runs in a terminal, unless its actions carry its own session, or it's logged as attached.
-3. **How far apart may the servers' clocks be?** They're taken to agree, and no tolerance is allowed, since one would count links that weren't live. Times are also taken as exact, so **all logs need the same precision**. If Bob's detach is logged as 22:00:05 and an action as 22:00:05.300, he counts as gone, and Alice is named alone. The alternative is to round every time down to whole seconds, which gives more ties.
+3. **How far apart may the servers' clocks be?** They're taken to agree, and no tolerance is allowed, since one would count links that weren't live.
 4. **What does a window approve?** One person, on one host, for one stretch of time, under any shared account. It doesn't say which commands they may run.
 5. **Are the lines within one timestamp in the order that things happened?** They're taken to be, within an unbroken run of such lines in one file. So an action that's written there after its session's end has an unknown author, since the id may have passed to someone whose sign-in was lost. That's the safer reading, but an export that puts ends before actions will show a session's last second of work as unknown. Apart from pairing starts with ends, the order never rules a link out. So an action that's written just before an attach or a sign-in still goes to that person, and a session that's written just before its host's boot outlives it, since a job may be logged ahead of the boot that started it. The alternative is to trust the order in these cases too.
 6. **Is a line that two files have at one timestamp the same event?** It's taken to be, since exports overlap. But if a log is rotated between two identical lines, one is lost: a command that was run twice is reported once, and Bob is dropped from a terminal if he attaches, detaches and attaches again. The alternative is to forbid overlap, or to number each host's records in the export.
@@ -18,6 +18,7 @@
 5. Where a chain breaks off, the author is reported as unknown, and isn't guessed.
 6. An action is approved only if its one author had a window for that host at that time. A window never helps to decide who the author was.
 7. Every action under a shared account is in the report, once.
+8. Logs of mixed precision never get a report.
 
 ## Other rules
 - A link is live at both its start and its end. So when a terminal, an id or a port changes hands at the action's own timestamp, both holders are candidates.
@@ -36,5 +37,6 @@
 - If several of a person's windows are open, all are listed.
 - If one file has all of another's lines for a timestamp, in order, and more, it's the fuller one that's followed and cited.
 - A record that's in two files counts once. One that a single file has twice counts twice. What a file has before such a record stays before it.
+- Precision is checked once every log has been read, so a line that can't be used for another reason is reported first.
 - An empty windows file approves nothing. Any other needs its header.
 - An empty value, as in `key=`, counts as a missing field.

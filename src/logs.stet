@@ -3,7 +3,9 @@ part lemmas/logs
 
 import addr { Endpoint }
 import ./fields { BadRecord }
-import ./log_terms { copies, copies_in_its_file, counts_each_once, is_copy, is_in_order }
+import ./log_terms {
+  are_equally_precise, copies, copies_in_its_file, counts_each_once, is_copy, is_in_order,
+}
 import ./records { Event, Record, Source }
 import ./site { Site }
 
@@ -52,6 +54,23 @@ fn own_end(event: Event) -> Endpoint? {
     :sign_in(_, sign_in) => sign_in.route?.to
     :connect(_, route) | :disconnect(route) => route.from
     else => none
+  }
+}
+
+// A coarse time stands for any moment within it, so it can't be compared with a finer one. This has
+// to come before the merge, which may drop the odd record as a repeat.
+pub fn check_precision(logs: [List<Record>]) {
+  claim succeeds == every one in logs {
+    every other in logs { are_equally_precise(one, other) }
+  }
+
+  first = logs.first_where(log => not log.is_empty()) else return
+  for log in logs {
+    odd = log.first_where(record => record.precision != first[0].precision) else continue
+    fail BadLog {
+      source: odd.source,
+      reason: "the time's precision differs from that of {first[0].source}; cut the finer times to match",
+    }
   }
 }
 

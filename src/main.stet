@@ -61,6 +61,8 @@ fn read_history(files: [cli.File], known: Site) -> List<Record> {
       any logs.parse(file: given) returned log { given == name and parsed.has(log) }
     }
 
+    invariant every logs.parse returned log { parsed.has(log) }
+
     if names.has(file.text()) { continue }
     names.add(file.text())
 
@@ -75,6 +77,7 @@ fn read_history(files: [cli.File], known: Site) -> List<Record> {
     parsed.push(log)
   }
 
+  logs.check_precision(parsed) catch e { fail BadInput { message: "{e.source}: {e.reason}" } }
   logs.merge(parsed)
 }
 
