@@ -193,3 +193,43 @@ test "logs get a report just if all their records have the first one's precision
     }
   })
 }
+
+const alice_in_t = """
+  22:00:00Z core console session=1 account=alice
+  22:00:01Z core terminal session=t
+  22:00:01Z core attach session=1 terminal=t
+  22:00:02Z core terminal session=u
+  """
+
+test "a client that's only attached to itself leaves the author unknown" with scenarios {
+  log = """
+    {alice_in_t}
+    22:00:03Z core attach session=u terminal=t
+    22:00:05Z core attach session=u terminal=u
+    22:00:06Z core action session=t account=admin command=wipe
+    """
+  with_example(() => {
+    result = run_on([log])
+    expect result.exit_code == 1 and verdicts(result) == ["unknown_author: Alice Ng (circular)"]
+
+    // The gap is the whole chain's, and not that of any of its six steps.
+    expect result.stdout.count(`"gap":null`) == 6
+    report = run_on([log], flags: "").stdout
+    expect report.contains("By Alice Ng (#1), or someone unknown")
+    expect report.count("Gap:") == 1
+      and report.ends_with("  Gap: a branch only leads back to itself\n")
+  })
+}
+
+test "a loop that leads out to a person is no gap" with scenarios {
+  log = """
+    {alice_in_t}
+    22:00:03Z core attach session=t terminal=u
+    22:00:05Z core attach session=u terminal=t
+    22:00:06Z core action session=t account=admin command=restart
+    """
+  with_example(() => {
+    result = run_on([log])
+    expect result.exit_code == 0 and verdicts(result) == ["approved: Alice Ng"]
+  })
+}
