@@ -71,3 +71,58 @@ test "a session whose sign-in was lost doesn't pass its work to the id's last or
     """
   expect authors_in(log) == ["Ann (start_not_logged)", "Bob (start_not_logged)", "Bob"]
 }
+
+// Sessions 0 to 5 are terminals, 6 is Ann's and 7 is a job's.
+type Terminal = Int where 0 <= it <= 5
+type Client = Int where 0 <= it <= 7
+type Attaches = List<(Client, Terminal)> where it.size <= 14
+
+// The session, and all that are attached to it, however indirectly.
+fn clients_behind(session: Int, attaches: [(Client, Terminal)]) -> Set<Int> {
+  var found = Set<Int>.of([session])
+  for _ in 0..8 {
+    for (client, terminal) in attaches {
+      if found.has(terminal) { found.add(client) }
+    }
+  }
+
+  found
+}
+
+test "however terminals are nested, there's a gap just if one of them leads to nobody" (
+  first_clients: [Client; 6],
+  more: Attaches,
+  left: Attaches,
+) {
+  // Each terminal starts with a client, so that loops are common.
+  var made = copy more
+  for terminal, client in first_clients { made.push((client, terminal)) }
+
+  detached = Set.of(left.filter(pair => made.has(pair))).keys()
+  var log: List<Text> = ["1 db console session=6 account=ann", "1 db scheduled session=7 job=j"]
+  for terminal in 0..6 { log.push("1 db terminal session={terminal}") }
+  for (client, terminal) in made { log.push("2 db attach session={client} terminal={terminal}") }
+  for (client, terminal) in detached {
+    log.push("3 db detach session={client} terminal={terminal}")
+  }
+
+  for terminal in 0..6 {
+    log.push("4 db action session={terminal} account=admin command=x")
+  }
+
+  live = made.filter(pair => not detached.has(pair))
+  for terminal, answer in authors_in(log.join("\n")) {
+    behind = clients_behind(terminal, live)
+    terminals = behind.keys().filter(session => session < 6)
+    gap = if terminals.any(session => not live.any(pair => pair.1 == session)) {
+      "unattended)"
+    } else if terminals.any(session => clients_behind(session, live).all(other => other < 6)) {
+      "circular)"
+    } else {
+      ""
+    }
+
+    expect (answer.cut('(').1 else "") == gap
+    expect answer.contains("Ann") == behind.has(6) and answer.contains("job:j") == behind.has(7)
+  }
+}

@@ -3,15 +3,12 @@
 import ./chains { Step }
 import ./findings { judge }
 import ./links { Action, Author, Link, LinkId }
-import ./terms { is_complete, is_in, is_sound, is_whole, names, was_live }
+import ./terms { Way, goes_to, is_complete, is_in, is_only_by, is_sound, is_way, is_whole, names }
 import ./windows { Window }
 
-// A way back from the action's session, on which each link was live and is right behind the last.
+// A way back from the action's session.
 pub spec fn is_way_back(all: [Link], action: Action, way: [LinkId]) -> Bool {
-  way.size > 0
-    and action.sessions.has(way[0])
-    and (every id in way { was_live(all, id, action.at) })
-    and every i in 1..way.size { all[way[i - 1]].upstream.has(way[i]) }
+  is_way(all, way, action.at) and action.sessions.has(way[0])
 }
 
 pub spec fn leads_to(all: [Link], action: Action, way: [LinkId], who: Author) -> Bool {
@@ -75,6 +72,25 @@ pub proof fn a_broken_way_is_never_overlooked(
 
   if judge(all, action, approved) returns finding {
     way_is_in_chain(all, action, finding.attribution.chain, way, way.size - 1)
+  }
+}
+
+// Nobody is the author unless every way back, wherever it has got to, can go on to them.
+pub proof fn every_branch_leads_to_the_author(
+  all: [Link],
+  action: Action,
+  approved: [Window],
+  way: [LinkId],
+  who: Author,
+) {
+  require is_way_back(all, action, way)
+
+  claim if judge(all, action, approved) returns finding {
+    if is_only_by(finding.attribution, who) {
+      any onward: Way {
+        goes_to(all, onward.links, way[way.size - 1], who, action.at)
+      }
+    }
   }
 }
 

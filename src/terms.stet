@@ -57,6 +57,20 @@ pub spec fn names(all: [Link], id: LinkId, who: Author) -> Bool {
   id < all.size and all[id].authors.has(who)
 }
 
+// Each link on the way was live, and is right behind the last.
+pub spec fn is_way(all: [Link], way: [LinkId], at: Moment) -> Bool {
+  way.size > 0
+    and (every id in way { was_live(all, id, at) })
+    and every i in 1..way.size { all[way[i - 1]].upstream.has(way[i]) }
+}
+
+// This lets `any` cover ways of every length.
+pub spec data Way { links: List<LinkId> }
+
+pub spec fn goes_to(all: [Link], way: [LinkId], from: LinkId, who: Author, at: Moment) -> Bool {
+  is_way(all, way, at) and way[0] == from and names(all, way[way.size - 1], who)
+}
+
 // The candidates are just those whom the chain names, and there's no gap just if all of it is
 // whole.
 pub spec fn is_faithful(all: [Link], action: Action, found: Attribution) -> Bool {

@@ -201,20 +201,33 @@ fn World.crash(edit self, host: Size) {
   @step_count += @steps_per_minute
 }
 
-fn World.drivers_of(self, index: Size) -> Set<Text> {
-  var found = Set<Text>(), reached: List<Size> = [index], next = 0
+// The shell, and all those that keystrokes could reach it from.
+fn World.feeders_of(self, index: Size) -> List<Size> {
+  var reached: List<Size> = [index], next = 0
   while next < reached.size {
     shell = @shells[reached[next]]
     next += 1
+    if not shell.is_open { continue }
     match shell.feed {
-      _ if not shell.is_open => found.add(nobody)
-      :owner(name) => found.add(name)
+      :owner(_) => {}
       :switched_from(from) | :hop(from, _) => reached.push_unique(from)
-      :terminal(clients) if clients.is_empty() => found.add(nobody)
       :terminal(clients) => for client in clients { reached.push_unique(client) }
     }
   }
 
-  if found.is_empty() { found.add(nobody) }
+  reached
+}
+
+fn World.owner_of(self, index: Size) -> Text? {
+  if @shells[index].is_open and @shells[index].feed is :owner(name) { name } else { none }
+}
+
+fn World.drivers_of(self, index: Size) -> Set<Text> {
+  feeders = @feeders_of(index)
+  var found = Set.of(feeders.filter_map(feeder => @owner_of(feeder)))
+  if feeders.any(feeder => @feeders_of(feeder).all(behind => @owner_of(behind) is none)) {
+    found.add(nobody)
+  }
+
   found
 }
