@@ -7,8 +7,7 @@
 4. **What does a window approve?** One person, on one host, for one stretch of time, under any shared account. It doesn't say which commands they may run.
 5. **Are the lines within one timestamp in the order that things happened?** They're taken to be, within an unbroken run of such lines in one file. So an action that's written there after its session's end has an unknown author, since the id may have passed to someone whose sign-in was lost. That's the safer reading, but an export that puts ends before actions will show a session's last second of work as unknown. Apart from pairing starts with ends, the order never rules a link out. So an action that's written just before an attach or a sign-in still goes to that person, and a session that's written just before its host's boot outlives it, since a job may be logged ahead of the boot that started it. The alternative is to trust the order in these cases too.
 6. **Is a line that two files have at one timestamp the same event?** It's taken to be, since exports overlap. But if a log is rotated between two identical lines, one is lost: a command that was run twice is reported once, and Bob is dropped from a terminal if he attaches, detaches and attaches again. The alternative is to forbid overlap, or to number each host's records in the export.
-7. **Does a terminal that's only attached from inside itself count as unattended?** Its own work has an unknown author. But if it's also a client of Alice's terminal, she's still named for the work there, whereas a plainly unattended one would make the author unknown. The alternative is to require every branch to end at a person or a job.
-8. **May two servers have the same address?** It's allowed, as for one that moves between them. If both use it at once, as with a container bridge, their connections on the same ports are confused. The alternative is to refuse such a site file.
+7. **May two servers have the same address?** It's allowed, as for one that moves between them. If both use it at once, as with a container bridge, their connections on the same ports are confused. The alternative is to refuse such a site file.
 
 ## Rules that must always hold
 1. Nobody is named for an action just because they were signed in. A chain of logged links has to lead from the action to them.
@@ -19,6 +18,7 @@
 6. An action is approved only if its one author had a window for that host at that time. A window never helps to decide who the author was.
 7. Every action under a shared account is in the report, once.
 8. Logs of mixed precision never get a report.
+9. Nobody is named as the author unless every branch of the chain leads to them.
 
 ## Other rules
 - A link is live at both its start and its end. So when a terminal, an id or a port changes hands at the action's own timestamp, both holders are candidates.
@@ -33,6 +33,7 @@
 - A hop belongs to whoever is behind its connection, whatever account or key it used. If the connection wasn't logged, the credentials' owner is a candidate, and the author is unknown.
 - A sign-in from outside with one person's account and another's key makes both candidates.
 - One broken branch makes the author unknown, even if another leads to a person. That includes a client left attached from a second terminal that nobody is attached to.
+- A link whose live links lead to no person or job makes the author unknown, however long the loop. The chain's gap is then `circular`, unless it has another, and no step gets a gap for it. A loop that leads out to a person or a job is no gap.
 - A scheduled job is known by its name, needs no window, and doesn't make the exit code 1. If it shares a terminal with a person, both are candidates.
 - If several of a person's windows are open, all are listed.
 - If one file has all of another's lines for a timestamp, in order, and more, it's the fuller one that's followed and cited.

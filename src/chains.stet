@@ -1,7 +1,11 @@
 // Follows an action back through the links that were live when it ran.
+part lemmas/chains
+
 import ./links { Action, Author, Gap, Link, LinkId }
+import ./loops
 import ./terms {
-  is_complete, is_faithful, is_in, is_sound, is_supported, is_whole, names, was_live,
+  Way, goes_to, is_complete, is_faithful, is_in, is_sound, is_supported, is_way, is_whole,
+  leads_on_to, leads_to_someone, names, was_live,
 }
 
 // `supports` is the position of the earlier step that leads back to this one. It's none for the
@@ -99,7 +103,11 @@ pub fn attribute(all: [Link], action: Action) -> Attribution {
   }
 
   if chain.is_empty() { gap = :no_session }
-  if gap is none and candidates.is_empty() { gap = :circular }
+  if gap is none and not loops.all_lead_to_someone(all, action, chain) { gap = :circular }
+  prove if gap is none { candidates.size > 0 } by {
+    chain_names_whom_it_leads_to(all, action, chain, chain[0].link)
+  }
+
   Attribution { chain, candidates, gap }
 }
 

@@ -15,7 +15,7 @@ pub table Gap        | explanation: Str {
   unattended         | "nobody was attached to the terminal"
   terminal_reused    | "it may have joined the terminal that had the id just before"
   start_not_logged   | "its start isn't in the logs"
-  circular           | "the chain only leads back to itself"
+  circular           | "a branch only leads back to itself"
 }
 
 pub type Kind =

@@ -1,9 +1,9 @@
 // The harms that must never happen. They're stated about any way that keystrokes could have taken,
 // and not about the chain that the program builds.
-import ./chains { Step }
+import ./chains { Step, chain_names_whom_it_leads_to, way_is_in_chain }
 import ./findings { judge }
 import ./links { Action, Author, Link, LinkId }
-import ./terms { Way, goes_to, is_complete, is_in, is_only_by, is_sound, is_way, is_whole, names }
+import ./terms { is_only_by, is_sound, is_way, is_whole, leads_on_to, names }
 import ./windows { Window }
 
 // A way back from the action's session.
@@ -86,10 +86,14 @@ pub proof fn every_branch_leads_to_the_author(
   require is_way_back(all, action, way)
 
   claim if judge(all, action, approved) returns finding {
-    if is_only_by(finding.attribution, who) {
-      any onward: Way {
-        goes_to(all, onward.links, way[way.size - 1], who, action.at)
-      }
+    if is_only_by(finding.attribution, who) { leads_on_to(all, way[way.size - 1], who, action.at) }
+  }
+
+  if judge(all, action, approved) returns finding {
+    chain = finding.attribution.chain
+    way_is_in_chain(all, action, chain, way, way.size - 1)
+    if finding.attribution.gap is none {
+      chain_names_whom_it_leads_to(all, action, chain, way[way.size - 1])
     }
   }
 }
@@ -102,14 +106,6 @@ pub proof fn windows_never_choose_the_author(all: [Link], action: Action, approv
         and (finding.verdict == unapproved.verdict or unapproved.verdict == :outside_window)
     }
   }
-}
-
-proof fn way_is_in_chain(all: [Link], action: Action, chain: [Step], way: [LinkId], position: Int) {
-  require is_complete(all, action, chain), is_way_back(all, action, way), 0 <= position < way.size
-
-  claim is_in(chain, way[position])
-
-  if position > 0 { way_is_in_chain(all, action, chain, way, position - 1) }
 }
 
 spec fn way_to(chain: [Step], position: Int) -> [LinkId] {

@@ -69,6 +69,20 @@ def diamonds(count):
     yield 2, f"db action session=t{count} account=admin command=x"
 
 
+def ring(count, leads_out):
+    """Ann is in t. So is one of a ring of terminals, whose last may have t for a client."""
+    yield 0, "db console session=a account=ann"
+    yield 0, "db terminal session=t"
+    yield 1, "db attach session=a terminal=t"
+    yield 1, "db attach session=0 terminal=t"
+    for place in range(count):
+        yield 0, f"db terminal session={place}"
+        yield 1, f"db attach session={(place + 1) % count} terminal={place}"
+    if leads_out:
+        yield 1, f"db attach session=t terminal={count - 1}"
+    yield 2, "db action session=t account=admin command=x"
+
+
 with open("site.json", "w") as site:
     json.dump({
         "shared_accounts": ["admin"],
@@ -81,3 +95,5 @@ anns_windows = [("Ann", visit * 100, visit * 100 + 200) for visit in range(0, co
 check("visits", visits(count), anns_windows, [count * 5, 0, 0, count * 5, 0])
 check("nested switches", nested_switches(50_000 * SCALE), [("Ann", 0, 9)], [0, 0, 0, 1, 0])
 check("diamonds", diamonds(100), [("Ann", 0, 9)], [0, 0, 0, 1, 0])
+check("closed ring", ring(50_000 * SCALE, False), [("Ann", 0, 9)], [0, 0, 1, 0, 0])
+check("open ring", ring(50_000 * SCALE, True), [("Ann", 0, 9)], [0, 0, 0, 1, 0])
