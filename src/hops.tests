@@ -136,3 +136,72 @@ test "a connection that was only seen to close doesn't pass its sign-in to the p
     """
   expect authors_after_sign_in(log) == ["Bob (start_not_logged)"]
 }
+
+// All the servers have this address.
+const bridge = "from=172.17.0.1:4000 to=172.17.0.1:22"
+
+test "a disconnect on one server shows an unknown connection there, and ends none elsewhere" {
+  log = """
+    2 gate connect session=a {bridge}
+    3 gate login session=1 account=admin {bridge}
+    4 gate action session=1 account=admin command=x
+    """
+  expect authors_after_sign_in("{log}\n2 app disconnect {bridge}") == ["Ann"]
+  expect authors_after_sign_in("{log}\n5 app disconnect {bridge}") == ["Ann (start_not_logged)"]
+}
+
+type Server = gate | app | db
+type Move = connect | sign_in | disconnect
+type Moves = List<(Server, Move)> where it.size <= 24
+
+// Each is opened by a job of its own, so that an answer shows which ones a sign-in leads to.
+data Connection { server: Server, job: Text, has_carried: Bool = false, is_used_up: Bool = false }
+
+// `truth` is the job that made it, and `unused` has those of the connections that it should lead
+// to.
+data Hop { truth: Text, unused: List<Text> }
+
+// Returns a log in which the servers all use the bridge, with an action right after each sign-in.
+fn bridge_traffic(moves: [(Server, Move)], moves_per_minute: Int) -> (Text, List<Hop>) {
+  var log = List<Text>(), open = List<Connection>(), hops = List<Hop>()
+  for index, (server, move) in moves {
+    logged = "{index / moves_per_minute} {server.name}"
+    own = open.find_where(connection => connection.server == server)
+    if move is :disconnect and own is some(position) {
+      log.push("{logged} disconnect {bridge}")
+      _ = open.remove(position)
+    } else if move is :sign_in and own is some(position) and not open[position].has_carried {
+      log.push("{logged} login session=in{index} account=admin {bridge}")
+      log.push("{logged} action session=in{index} account=admin command=x")
+      open[position].has_carried = true
+      unused =
+        open.filter(connection => not connection.is_used_up).map(connection => connection.job)
+      hops.push(Hop { truth: open[position].job, unused })
+      if hops.count(hop => hop.unused == unused) == unused.size {
+        for edit connection in open { connection.is_used_up = true }
+      }
+    } else {
+      // A move that can't be made is a connect too. If one was open there, its disconnect is lost.
+      log.push("{logged} scheduled session={index} job={index}")
+      log.push("{logged} connect session={index} {bridge}")
+      open.retain(connection => connection.server != server)
+      open.push(Connection { server, job: "job:{index}" })
+    }
+  }
+
+  (log.join("\n"), hops)
+}
+
+test "a sign-in leads to every server's connection that's open and not used up, oldest first" (
+  moves: Moves,
+) {
+  (log, hops) = bridge_traffic(moves, moves_per_minute: 1)
+  expect authors_in(log) == hops.map(hop => hop.unused.join(" "))
+}
+
+test "however coarse the clock, no server hides the connection that a sign-in came by" (
+  moves: Moves,
+) {
+  (log, hops) = bridge_traffic(moves, moves_per_minute: each(1, 3, 24))
+  for index, answer in authors_in(log) { expect answer.words().has(hops[index].truth) }
+}

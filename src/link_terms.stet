@@ -4,12 +4,12 @@ import ./links { Link, LinkId, Name }
 import ./records { Record, Route }
 import ./terms { was_live }
 
+pub spec fn stays_on_its_host(route: Route) -> Bool {
+  route.from.address.scope() is :loopback or route.to.address.scope() is :loopback
+}
+
 pub spec fn port_of(host: Text, route: Route) -> Name {
-  if route.from.address.scope() is :loopback or route.to.address.scope() is :loopback {
-    :port(route, host)
-  } else {
-    :port(route, none)
-  }
+  if stays_on_its_host(route) { :port(route, host) } else { :port(route, none) }
 }
 
 pub spec fn name_of(link: Link) -> Name? {

@@ -1,13 +1,15 @@
 // The harms that must never happen, stated about the records themselves. Each goes all the way from
 // a history to the finding for an action.
 import ./attachment_terms { is_about, is_at_terminal, outlives }
-import ./evidence_terms { are_links_of, has_origin, leads_to_attachments }
+import ./evidence_terms { are_links_of, has_origin, is_carrier, leads_to_attachments }
 import ./findings { judge }
-import ./link_terms { held_at, is_assumed, name_freed_by, name_of, name_taken_by, starts }
+import ./link_terms {
+  ends, held_at, is_assumed, name_freed_by, name_of, name_taken_by, starts, stays_on_its_host,
+}
 import ./linking { link }
 import ./links { Action, Link, LinkId, Name }
 import ./log_terms { is_in_order }
-import ./records { Record }
+import ./records { Record, Route }
 import ./site { Site }
 import ./terms { is_in, names, was_live }
 import ./windows { Window }
@@ -126,6 +128,39 @@ pub proof fn nobody_at_a_terminal_is_overlooked(
       prove any behind in evidence.links[terminal].upstream {
         was_live(evidence.links, behind, action.at) and evidence.links[behind].upstream.has(client)
       }
+    }
+  }
+}
+
+// A record of the connection's own server ended it before that time.
+pub spec fn was_closed(history: [Record], connection: Link, at: Moment) -> Bool {
+  any record in history {
+    record.host == connection.host and record.at < at and ends(record, connection)
+  }
+}
+
+// Whatever other servers log, a hop leads to each connection that it could have come by, unless an
+// earlier sign-in leads to that one.
+pub proof fn no_server_hides_anothers_connection(
+  history: [Record],
+  known: Site,
+  hop: LinkId,
+  connection: LinkId,
+  route: Route,
+) {
+  require is_in_order(history), known.is_inside(route.from.address)
+
+  claim if link(history, known) returns evidence {
+    all = evidence.links
+    if hop < all.size
+        and connection < all.size
+        and all[hop].kind is :sign_in(sign_in)
+        and sign_in.route == route
+        and all[connection].kind == :connection(route)
+        and (all[connection].host == all[hop].host or not stays_on_its_host(route))
+        and all[connection].start <= all[hop].start
+        and not was_closed(history, all[connection], all[hop].start) {
+      all[hop].upstream.has(connection) or is_carrier(all, hop, connection)
     }
   }
 }

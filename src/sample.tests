@@ -10,7 +10,11 @@ import ./site { Site }
 pub const site_json = """
   \{
     "shared_accounts": ["admin", "root"],
-    "hosts": \{ "gate": ["10.0.0.1"], "app": ["10.0.0.2"], "db": ["10.0.0.3"] },
+    "hosts": \{
+      "gate": ["10.0.0.1", "172.17.0.1"],
+      "app": ["10.0.0.2", "172.17.0.1"],
+      "db": ["10.0.0.3", "172.17.0.1"]
+    },
     "people": \{
       "Ann": \{ "accounts": ["ann"], "keys": ["key-ann"] },
       "Bob": \{ "accounts": ["bob"], "keys": ["key-bob"] },

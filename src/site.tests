@@ -39,7 +39,7 @@ test "a credential that could name the wrong person is refused" {
 test "a mistake in the file is refused" {
   expect refusal(`["admin", "root"]`, "[]") == "shared_accounts is empty"
   expect refusal(`"keys"`, `"key"`).contains("key")
-  expect refusal("10.0.0.3", "10.0.0").contains("line 3\": must be an IP address")
+  expect refusal("10.0.0.3", "10.0.0").contains("line 6\": must be an IP address")
   expect refusal(`"Cy"`, `"Ann"`).contains("appears twice")
   expect refusal(`"app"`, `"db"`).contains("appears twice")
 }
