@@ -7,7 +7,6 @@
 4. **What does a window approve?** One person, on one host, for one stretch of time, under any shared account. It doesn't say which commands they may run.
 5. **Are the lines within one timestamp in the order that things happened?** They're taken to be, within an unbroken run of such lines in one file. So an action that's written there after its session's end has an unknown author, since the id may have passed to someone whose sign-in was lost. That's the safer reading, but an export that puts ends before actions will show a session's last second of work as unknown. Apart from pairing starts with ends, the order never rules a link out. So an action that's written just before an attach or a sign-in still goes to that person, and a session that's written just before its host's boot outlives it, since a job may be logged ahead of the boot that started it. The alternative is to trust the order in these cases too.
 6. **Is a line that two files have at one timestamp the same event?** It's taken to be, since exports overlap. But if a log is rotated between two identical lines, one is lost: a command that was run twice is reported once, and Bob is dropped from a terminal if he attaches, detaches and attaches again. The alternative is to forbid overlap, or to number each host's records in the export.
-7. **May two servers have the same address?** It's allowed, as for one that moves between them. If both use it at once, as with a container bridge, their connections on the same ports are confused. The alternative is to refuse such a site file.
 
 ## Rules that must always hold
 1. Nobody is named for an action just because they were signed in. A chain of logged links has to lead from the action to them.
@@ -19,6 +18,7 @@
 7. Every action under a shared account is in the report, once.
 8. Logs of mixed precision never get a report.
 9. Nobody is named as the author unless every branch of the chain leads to them.
+10. One server's connection never hides another's from a sign-in that could have come by either.
 
 ## Other rules
 - A link is live at both its start and its end. So when a terminal, an id or a port changes hands at the action's own timestamp, both holders are candidates.
@@ -29,6 +29,8 @@
 - A detach ends only an attachment that its own client made. If the client's id changes hands at that very timestamp, it's taken as the earlier holder's. With no attach, it makes its client a candidate since their last detach, and the author unknown. A detach that's logged after its client's end is that of the id's last holder, and one after its terminal's end is from the last terminal with that id.
 - If a terminal's id changes hands at an attach's own timestamp, its client is only a candidate for the new terminal's work, unless the attach is written after that terminal's start, as in question 5.
 - A terminal whose start isn't in the logs gives candidates but never an author, since someone may have been attached all along. It gives none before its first logged attach.
+- Servers may share an address, at once or in turn. A port is its server's own, so a server's records end only the connections that it opened, and a disconnect with no connect there reaches back to that server's last connection on the port.
+- A sign-in leads to every server's connection that was open on its addresses and ports and isn't used up, oldest first, and several are a tie. One with no logged start counts as opened as early as it could have been. A loopback connection stays with its own host.
 - A connection carries one sign-in. A second sign-in on the same port needs a connection of its own, and two connections that can't be told apart carry only two.
 - A hop belongs to whoever is behind its connection, whatever account or key it used. If the connection wasn't logged, the credentials' owner is a candidate, and the author is unknown.
 - A sign-in from outside with one person's account and another's key makes both candidates.

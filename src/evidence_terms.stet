@@ -2,10 +2,10 @@
 // none of the code that the claims are about.
 import ./attachment_terms { is_at_terminal, is_attachment, outlives, stands_for }
 import ./link_terms {
-  are_holders, comes_from, ends_after_start, held_at, is_assumed, port_of, shows, take_turns,
+  are_holders, comes_from, ends_after_start, held_at, is_assumed, shows, take_turns,
 }
 import ./links { Action, Author, Evidence, Link, LinkId, Name }
-import ./records { Record, SignIn }
+import ./records { Record, Route, SignIn }
 import ./site { Site }
 
 // A switch or a connection leads to just those who held its parent's id when it began.
@@ -27,22 +27,34 @@ pub spec fn names_owners(known: Site, sign_in: SignIn, authors: [Author]) -> Boo
   }
 }
 
-// The port that a sign-in came by, if it came from one of the site's own servers.
-pub spec fn hop_port(known: Site, link: Link) -> Name? {
+// The route that a sign-in came by, if it came from one of the site's own servers.
+pub spec fn hop_route(known: Site, link: Link) -> Route? {
   if link.kind is :sign_in(sign_in)
       and sign_in.route is some(route)
       and known.is_inside(route.from.address) {
-    port_of(link.host, route)
+    route
   } else {
     none
   }
 }
 
-// A hop leads only to connections that held its port when it began. Its credentials count only if
-// no such connection was logged, and then there's a gap.
+pub spec fn stays_on_its_host(route: Route) -> Bool {
+  route.from.address.scope() is :loopback or route.to.address.scope() is :loopback
+}
+
+// The link is a connection that was open on the hop's route when the hop began. It may be any
+// server's, unless the route can't leave the hop's own.
+pub spec fn could_carry(all: [Link], id: LinkId, hop: Link, route: Route) -> Bool {
+  id < all.size
+    and held_at(all, id, Name.port(all[id].host, route), hop.start)
+    and (all[id].host == hop.host or not stays_on_its_host(route))
+}
+
+// A hop leads only to connections that could have carried it. Its credentials count only if no such
+// connection was logged, and then there's a gap.
 pub spec fn leads_to_source(all: [Link], known: Site, link: Link, sign_in: SignIn) -> Bool {
-  if hop_port(known, link) is some(port) {
-    (every behind in link.upstream { held_at(all, behind, port, link.start) })
+  if hop_route(known, link) is some(route) {
+    (every behind in link.upstream { could_carry(all, behind, link, route) })
       and if any behind in link.upstream { all[behind].kind is :connection(_) } {
         link.authors.is_empty() and link.gap is none
       } else {
@@ -69,14 +81,14 @@ pub spec fn has_origin(all: [Link], known: Site, id: LinkId, link: Link) -> Bool
   }
 }
 
-// A hop passes over a connection on its port only if an earlier sign-in leads to that one, and
+// A hop passes over a connection on its route only if an earlier sign-in leads to that one, and
 // always does if it's that sign-in's only one. `all` gives the holders, and `traced` the hops.
 pub spec fn carry_once(all: [Link], known: Site, traced: [Link]) -> Bool {
   every id, link in traced {
-    if hop_port(known, link) is some(port) {
+    if hop_route(known, link) is some(route) {
       (every connection in link.upstream { not is_sole_carrier(traced, id, connection) })
         and every connection in 0..all.size {
-          if held_at(all, connection, port, link.start) {
+          if could_carry(all, connection, link, route) {
             link.upstream.has(connection) or is_carrier(traced, id, connection)
           }
         }

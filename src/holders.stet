@@ -3,6 +3,7 @@ import ./link_terms {
   are_holders, ends_after_start, has_ended_by, is_last_terminal, is_up_to, name_of, take_turns,
 }
 import ./links { Ending, Link, LinkId, Name }
+import ./records { Route }
 
 // Every session and connection.
 pub type Holders {
@@ -169,4 +170,26 @@ pub fn Holders.last_terminal(self, name: Name, at: Moment) -> LinkId? {
   ids = try @by_name.get(name)
   begun = ids[..ids.partition_point(id => @links[id].start <= at)]
   begun.last_where(id => @links[id].kind is :terminal)
+}
+
+// For each route, the servers that have had a connection on it.
+pub type ServersByRoute = Map<Route, List<Text>>
+
+pub spec fn lists_servers(servers: ServersByRoute, all: [Link]) -> Bool {
+  every link in all {
+    if name_of(link) is some(:port(host, route)) {
+      servers.get(route) is some(hosts) and hosts.has(host)
+    }
+  }
+}
+
+pub fn Holders.servers_by_route(self) -> ServersByRoute {
+  claim lists_servers(result, @links)
+
+  var servers = Map<Route, List<Text>>()
+  for name, _ in @by_name {
+    if name is :port(host, route) { servers.get_or_insert(route, []).push(host) }
+  }
+
+  servers
 }

@@ -8,7 +8,7 @@ import ./link_terms {
   starts,
 }
 import ./log_terms { is_in_order }
-import ./links { Ending, Kind, Link, Name, port_name }
+import ./links { Ending, Kind, Link, Name }
 import ./records { Event, Record }
 import ./strays { Strays }
 
@@ -119,10 +119,10 @@ fn add(edit held: Holders, record: Record) {
       end_holder(edit held, record, :session(record.host, id), unknown)
     }
     :connect(id, route) =>
-      held.open(port_name(record.host, route), Link.new(record, id, :connection(route)))
+      held.open(:port(record.host, route), Link.new(record, id, :connection(route)))
     :disconnect(route) => {
       unknown = Link.new(record, "", :unknown_connection(route))
-      end_holder(edit held, record, port_name(record.host, route), unknown)
+      end_holder(edit held, record, :port(record.host, route), unknown)
     }
     :attach(_, _) | :detach(_, _) | :action(_, _, _) | :boot => {}
   }

@@ -1,22 +1,14 @@
 // The terms that the claims about making links are stated in. They call none of the code that the
 // claims are about.
 import ./links { Link, LinkId, Name }
-import ./records { Record, Route }
+import ./records { Record }
 import ./terms { was_live }
-
-pub spec fn stays_on_its_host(route: Route) -> Bool {
-  route.from.address.scope() is :loopback or route.to.address.scope() is :loopback
-}
-
-pub spec fn port_of(host: Text, route: Route) -> Name {
-  if stays_on_its_host(route) { :port(route, host) } else { :port(route, none) }
-}
 
 pub spec fn name_of(link: Link) -> Name? {
   match link.kind {
     :sign_in(_) | :switch(..) | :scheduled(_) | :terminal | :unknown_session =>
       Name.session(link.host, link.session)
-    :connection(route) | :unknown_connection(route) => port_of(link.host, route)
+    :connection(route) | :unknown_connection(route) => Name.port(link.host, route)
     :attachment(_) => none
   }
 }
@@ -69,7 +61,7 @@ pub spec fn name_taken_by(record: Record) -> Name? {
   match record.event {
     :sign_in(id, _) | :switch(id, _, _) | :scheduled(id, _) | :terminal(id) =>
       Name.session(record.host, id)
-    :connect(_, route) => port_of(record.host, route)
+    :connect(_, route) => Name.port(record.host, route)
     else => none
   }
 }
@@ -77,7 +69,7 @@ pub spec fn name_taken_by(record: Record) -> Name? {
 pub spec fn name_freed_by(record: Record) -> Name? {
   match record.event {
     :end(id) => Name.session(record.host, id)
-    :disconnect(route) => port_of(record.host, route)
+    :disconnect(route) => Name.port(record.host, route)
     else => none
   }
 }

@@ -1,7 +1,5 @@
 // What the logs show, as links: things that were live for a while, and led back to other links.
-import ./link_terms { port_of }
 import ./records { Record, Route, SignIn, Source }
-import ./site
 
 pub type Author = person(Text) | scheduled_job(Text)
 
@@ -37,15 +35,7 @@ pub fn Ending.logged(record: Record) -> Ending {
 }
 
 // What only one link holds at a time, and another may take afterward.
-pub type Name = session(host: Text, id: Text) | port(Route, loopback_host: Text?)
-
-// Every host has the same loopback addresses, so a route between those is named with its host.
-pub fn port_name(host: Str, route: Route) -> Name {
-  claim result == port_of(host, route)
-
-  is_local = site.is_loopback(route.from.address) or site.is_loopback(route.to.address)
-  :port(route, if is_local { host } else { none })
-}
+pub type Name = session(host: Text, id: Text) | port(host: Text, Route)
 
 // A position in the list of all links.
 pub type LinkId = Size

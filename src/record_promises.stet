@@ -1,11 +1,11 @@
 // The harms that must never happen, stated about the records themselves. Each goes all the way from
 // a history to the finding for an action.
 import ./attachment_terms { is_about, is_at_terminal, outlives }
-import ./evidence_terms { are_links_of, has_origin, is_carrier, leads_to_attachments }
-import ./findings { judge }
-import ./link_terms {
-  ends, held_at, is_assumed, name_freed_by, name_of, name_taken_by, starts, stays_on_its_host,
+import ./evidence_terms {
+  are_links_of, has_origin, is_carrier, leads_to_attachments, stays_on_its_host,
 }
+import ./findings { judge }
+import ./link_terms { ends, held_at, is_assumed, name_freed_by, name_of, name_taken_by, starts }
 import ./linking { link }
 import ./links { Action, Link, LinkId, Name }
 import ./log_terms { is_in_order }

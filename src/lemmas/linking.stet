@@ -55,8 +55,8 @@ spec fn takes_unused(
   after: Set<LinkId>,
 ) -> Bool {
   every id: LinkId {
-    if hop_port(known, link) is some(port) {
-      link.upstream.has(id) == (held_at(held, id, port, link.start) and not before.has(id))
+    if hop_route(known, link) is some(route) {
+      link.upstream.has(id) == (could_carry(held, id, link, route) and not before.has(id))
         and if before.has(id) or link.upstream == [id] {
           after.has(id)
         } else {
