@@ -106,6 +106,30 @@ test "an id that was in use before its first start doesn't pass that holder's wo
   expect authors_in("{earlier}\n1 db boot\n{log}") == ["(no_session)", "Ann", "Ann"]
 }
 
+test "any use of an id before its first start, of any kind, makes an unknown holder at that start" {
+  use = each(
+    "action session=5 account=bob command=unprivileged",
+    "switch session=6 parent=5 account=admin",
+    "connect session=5 from=10.0.0.3:4000 to=10.0.0.2:22",
+    "attach session=5 terminal=t",
+  )
+  (start, candidate) = each(
+    ("console session=5 account=ann", "Ann"),
+    ("login session=5 account=ann from=192.0.2.1:4000 to=10.0.0.3:22", "Ann"),
+    ("switch session=5 parent=1 account=admin", "Cy"),
+    ("scheduled session=5 job=backup", "job:backup"),
+    ("terminal session=5\n2 db attach session=1 terminal=5", "Cy"),
+  )
+  log = """
+    0 db console session=1 account=cy
+    1 db {use}
+    {action_in_5}
+    2 db {start}
+    3 db action session=5 account=admin command=x
+    """
+  expect authors_in(log) == ["{candidate} (start_not_logged)", candidate]
+}
+
 // This is the limit that README.md gives: these are also the logs of Ann's own last command.
 test "the order of separate logs, or of logs that were joined, says nothing within one time" {
   earlier = "1 db action session=5 account=admin command=x"
