@@ -1,12 +1,7 @@
 # Notes
 
 ## Open questions about the spec
-1. **What do the logs look like?** The spec names four kinds of log and no format. A stock auth.log doesn't say which session opened a connection or attached to a terminal, so the command reads one line format of its own, and the security team exports to that.
-2. **Who wrote a command that was started earlier?** An action belongs to whoever was attached when it ran. If Alice leaves `sleep 1h; reboot` in a terminal and Bob is attached an hour later, the logs point to Bob. Nothing in them tells the two cases apart. The same goes for a scheduled job that runs in a terminal, unless its actions carry its own session, or it's logged as attached.
-3. **How far apart may the servers' clocks be?** They're taken to agree, and no tolerance is allowed, since one would count links that weren't live.
-4. **What does a window approve?** One person, on one host, for one stretch of time, under any shared account. It doesn't say which commands they may run.
-5. **Are the lines within one timestamp in the order that things happened?** They're taken to be, within an unbroken run of such lines in one file. So an action that's written there after its session's end has an unknown author, since the id may have passed to someone whose sign-in was lost. That's the safer reading, but an export that puts ends before actions will show a session's last second of work as unknown. Apart from pairing starts with ends, the order never rules a link out. So an action that's written just before an attach or a sign-in still goes to that person, and a session that's written just before its host's boot outlives it, since a job may be logged ahead of the boot that started it. The alternative is to trust the order in these cases too.
-6. **Is a line that two files have at one timestamp the same event?** It's taken to be, since exports overlap. But if a log is rotated between two identical lines, one is lost: a command that was run twice is reported once, and Bob is dropped from a terminal if he attaches, detaches and attaches again. The alternative is to forbid overlap, or to number each host's records in the export.
+None.
 
 ## Rules that must always hold
 1. Nobody is named for an action just because they were signed in. A chain of logged links has to lead from the action to them.
@@ -21,13 +16,19 @@
 10. One server's connection never hides another's from a sign-in that could have come by either.
 
 ## Other rules
+- The command reads one line format of its own, and the security team exports to that. A stock auth.log doesn't say which session opened a connection or attached to a terminal.
+- An action belongs to whoever was attached when it ran, even if its command was started earlier. The same goes for a scheduled job that runs in a terminal, unless its actions carry its own session, or it's logged as attached.
+- The servers' clocks are taken to agree. No tolerance is allowed, since one would count links that weren't live.
+- A window approves one person, on one host, for one stretch of time, under any shared account. It doesn't say which commands they may run.
+- Within an unbroken run of lines with one timestamp in one file, the lines are taken to be in the order that things happened. So an action that's written there after its session's end has an unknown author, since the id may have passed to someone whose sign-in was lost. An export that puts ends before actions will show a session's last second of work as unknown.
+- Apart from pairing starts with ends, the order within a timestamp never rules a link out. So an action that's written just before an attach or a sign-in still goes to that person, and a session that's written just before its host's boot outlives it, since a job may be logged ahead of the boot that started it.
 - A link is live at both its start and its end. So when a terminal, an id or a port changes hands at the action's own timestamp, both holders are candidates.
 - Records with equal times are paired in the order of their files, and then of their lines. Files go by their earliest record, then by their latest, and then by the command line.
 - A link with no logged end lasts until its id or port is used again or its host boots. An attachment also ends with its client, though if that's someone unknown, only with their logged end.
 - An end with no start means that someone unknown held that id or port since its last holder. So does an action, a switch, a connection or an attach that uses an id after its end. One that uses an id before its first start makes someone unknown a holder at that start's timestamp, unless the host booted in between.
 - If an id changes hands at one timestamp, and its starts and ends aren't in one unbroken run of lines, an end may be paired with the wrong start. Where that leaves a holder with no end, the id counts as held by someone unknown from then on.
 - A detach ends only an attachment that its own client made. If the client's id changes hands at that very timestamp, it's taken as the earlier holder's. With no attach, it makes its client a candidate since their last detach, and the author unknown. A detach that's logged after its client's end is that of the id's last holder, and one after its terminal's end is from the last terminal with that id.
-- If a terminal's id changes hands at an attach's own timestamp, its client is only a candidate for the new terminal's work, unless the attach is written after that terminal's start, as in question 5.
+- If a terminal's id changes hands at an attach's own timestamp, its client is only a candidate for the new terminal's work, unless the attach is written after that terminal's start, in the same run of lines.
 - A terminal whose start isn't in the logs gives candidates but never an author, since someone may have been attached all along. It gives none before its first logged attach.
 - Servers may share an address, at once or in turn. A port is its server's own, so a server's records end only the connections that it opened, and a disconnect with no connect there reaches back to that server's last connection on the port.
 - A sign-in leads to every server's connection that was open on its addresses and ports and isn't used up, oldest first, and several are a tie. One with no logged start counts as opened as early as it could have been. A loopback connection stays with its own host.
@@ -39,7 +40,7 @@
 - A scheduled job is known by its name, needs no window, and doesn't make the exit code 1. If it shares a terminal with a person, both are candidates.
 - If several of a person's windows are open, all are listed.
 - If one file has all of another's lines for a timestamp, in order, and more, it's the fuller one that's followed and cited.
-- A record that's in two files counts once. One that a single file has twice counts twice. What a file has before such a record stays before it.
+- A line that two files have at one timestamp is the same event, and counts once, since exports overlap. One that a single file has twice counts twice. What a file has before such a record stays before it.
 - Precision is checked once every log has been read, so a line that can't be used for another reason is reported first.
 - An empty windows file approves nothing. Any other needs its header.
 - An empty value, as in `key=`, counts as a missing field.
