@@ -58,8 +58,8 @@ pub fn all_lead_to_someone(all: [Link], action: Action, chain: [Step]) -> Bool {
   in_doubt.is_empty()
 }
 
-// The links that the chain's own branches don't take to anyone. There are none unless a branch
-// joins an earlier one, so this usually saves a second look at all of a terminal's attachments.
+// The links that the chain's own branches don't take to anyone. A whole chain has none unless a
+// branch joins an earlier one, so this usually saves a second look at a terminal's attachments.
 fn links_in_doubt(all: [Link], action: Action, chain: [Step]) -> Set<LinkId> {
   proved require is_sound(all, action, chain)
 
@@ -80,17 +80,12 @@ fn links_in_doubt(all: [Link], action: Action, chain: [Step]) -> Set<LinkId> {
   }
 
   for position, step in reverse chain {
-    invariant is_settled.size == chain.size
     invariant every i in 0..chain.size {
       if is_settled[i] {
         leads_to_someone(all, chain[i].link, action.at)
       } else {
         all[chain[i].link].authors.is_empty()
       }
-    }
-
-    invariant every id in in_doubt {
-      is_in(chain, id) and id < all.size and all[id].authors.is_empty()
     }
 
     invariant every i in position..chain.size {

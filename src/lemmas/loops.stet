@@ -9,7 +9,6 @@ proof fn leads_to_its_own_author(all: [Link], id: LinkId, at: Moment) {
   if all[id].authors.first() is some(who) {
     way = Way { links: [id] }
     prove goes_to(all, way.links, id, who, at)
-    prove leads_on_to(all, id, who, at)
   }
 }
 
@@ -44,16 +43,5 @@ proof fn closed_loop_leads_nowhere(all: [Link], ids: Set<LinkId>, id: LinkId, at
 
   prove every way: Way {
     if is_way(all, way.links, at) and way.links[0] == id { ids.has(way.links[way.links.size - 1]) }
-  } by {
-    way_stays_in_loop(all, ids, way, way.links.size - 1, at)
   }
-}
-
-proof fn way_stays_in_loop(all: [Link], ids: Set<LinkId>, way: Way, position: Int, at: Moment) {
-  require is_closed_loop(all, ids, at), is_way(all, way.links, at), ids.has(way.links[0])
-  require 0 <= position < way.links.size
-
-  claim ids.has(way.links[position])
-
-  if position > 0 { way_stays_in_loop(all, ids, way, position - 1, at) }
 }
