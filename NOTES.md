@@ -1,7 +1,7 @@
 # Notes
 
 ## Open questions about the spec
-None.
+- Should a scope's `command` keep the spaces at its ends? The file is "read as the windows are", which drops the spaces and tabs around every cell, even a quoted one, but commands are compared "exactly, including case and spaces". For now the cell is trimmed and the logged command never is, so one that begins or ends with a space needs `<words>` there, or `<any>`.
 
 ## Rules that must always hold
 1. Nobody is named for an action just because they were signed in. A chain of logged links has to lead from the action to them.
@@ -14,12 +14,14 @@ None.
 8. Logs of mixed precision never get a report.
 9. Nobody is named as the author unless every branch of the chain leads to them.
 10. One server's connection never hides another's from a sign-in that could have come by either.
+11. With a scope, no action passes unless a single row of its author's own job allows its host, its account and its whole command.
+12. A scope never changes who is named, and never clears an action that needed attention.
 
 ## Other rules
 - The command reads one line format of its own, and the security team exports to that. A stock auth.log doesn't say which session opened a connection or attached to a terminal.
 - An action belongs to whoever was attached when it ran, even if its command was started earlier. The same goes for a scheduled job that runs in a terminal, unless its actions carry its own session, or it's logged as attached.
 - The servers' clocks are taken to agree. No tolerance is allowed, since one would count links that weren't live.
-- A window approves one person, on one host, for one stretch of time, under any shared account. It doesn't say which commands they may run.
+- A window approves one person, on one host, for one stretch of time, under any shared account. Only a scope says which commands they may run, and under which account.
 - Within an unbroken run of lines with one timestamp in one file, the lines are taken to be in the order that things happened. So an action that's written there after its session's end has an unknown author, since the id may have passed to someone whose sign-in was lost. An export that puts ends before actions will show a session's last second of work as unknown.
 - Apart from pairing starts with ends, the order within a timestamp never rules a link out. So an action that's written just before an attach or a sign-in still goes to that person, and a session that's written just before its host's boot outlives it, since a job may be logged ahead of the boot that started it.
 - A link is live at both its start and its end. So when a terminal, an id or a port changes hands at the action's own timestamp, both holders are candidates.
@@ -37,10 +39,14 @@ None.
 - A sign-in from outside with one person's account and another's key makes both candidates.
 - One broken branch makes the author unknown, even if another leads to a person. That includes a client left attached from a second terminal that nobody is attached to.
 - A link whose live links lead to no person or job makes the author unknown, however long the loop. The chain's gap is then `circular`, unless it has another, and no step gets a gap for it. A loop that leads out to a person or a job is no gap.
-- A scheduled job is known by its name, needs no window, and doesn't make the exit code 1. If it shares a terminal with a person, both are candidates.
+- A scheduled job is known by its name, needs no window, and makes the exit code 1 only by going outside a scope. If it shares a terminal with a person, both are candidates.
 - If several of a person's windows are open, all are listed.
 - If one file has all of another's lines for a timestamp, in order, and more, it's the fuller one that's followed and cited.
 - A line that two files have at one timestamp is the same event, and counts once, since exports overlap. One that a single file has twice counts twice. What a file has before such a record stays before it.
 - Precision is checked once every log has been read, so a line that can't be used for another reason is reported first.
-- An empty windows file approves nothing. Any other needs its header.
+- An empty windows file approves nothing, and an empty scope allows nothing. Any other needs its header.
+- A scope's row counts once for an action, however many windows its job had open. Two rows that say the same both count.
+- A `change` row may name a host where its job has no window, and a `scheduled` row a job that never ran. They just allow nothing.
+- The Jobs section sorts names by their bytes, so CHG-10 comes before CHG-2, and capitals come first. A scheduled job that's only in the logs isn't listed there.
+- The site, the windows, the scope and the logs are read in that order, and the first fault is the one that's reported.
 - An empty value, as in `key=`, counts as a missing field.
