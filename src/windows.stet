@@ -1,5 +1,6 @@
 // The approved maintenance windows.
 import csv
+import ./csv_files
 import ./site { Site }
 
 // `person` may work on `host` from `start` until just before `end`, for the approved job `job`.
@@ -7,43 +8,17 @@ pub data Window { job: Text, person: Text, host: Text, start: Moment, end: Momen
 
 Window is csv.Csv
 
-pub data BadWindows { reason: Text }
-
 pub fn Window.is_open(self, host: Str, at: Moment) -> Bool { @start <= at < @end and @host == host }
 
 // A misspelled name is refused, or it would show approved work as unapproved.
 pub fn parse(text: Str, known: Site) -> List<Window> {
   var approved = List<Window>()
-  {
-    var rows = csv.named_reader(text, ',')
-    check_header(rows.names)
-    while rows.next() {
-      window = rows.decode<Window>(csv.RecordOptions { trim_cells: true })
-      if problem_with(window, known) is some(problem) {
-        fail BadWindows { reason: "line {rows.line}: {problem}" }
-      }
-
-      approved.push(window)
-    }
-  } catch e {
-    match e {
-      csv.ParseError(error) => fail BadWindows { reason: "{error}" }
-      csv.RecordError(error) => fail BadWindows { reason: "{error}" }
-      BadWindows(error) => fail error
-    }
-  }
+  csv_files.each_row<Window>(text, (window, line) => {
+    if problem_with(window, known) is some(problem) { fail csv_files.bad_row(line, problem) }
+    approved.push(window)
+  })
 
   approved
-}
-
-// Rows would show a wrong header too, but a lone window with no header leaves none. An empty file
-// has no names, and approves nothing.
-fn check_header(names: [Text]) {
-  for column in csv.column_names<Window>() {
-    if not names.is_empty() and not names.any(name => name.trim() == column) {
-      fail BadWindows { reason: "the header has no column {column}" }
-    }
-  }
 }
 
 fn problem_with(window: Window, known: Site) -> Text? {

@@ -34,5 +34,5 @@ test "a window isn't taken for the header" {
 test "a header that lacks any column is refused, with or without rows" {
   column = each("job", "person", "host", "start", "end")
   lines = sample_csv.replace(column, "other").lines()
-  expect parse(lines[..each(1, 2)].join("\n"), sample_site()) fails BadWindows { .. }
+  expect parse(lines[..each(1, 2)].join("\n"), sample_site()) fails csv_files.BadCsv { .. }
 }
