@@ -1,6 +1,7 @@
 // The whole result: a finding for each action, and the maintenance sessions behind them.
 import ./findings { Finding, Verdict }
 import ./links { Evidence, Link, LinkId }
+import ./scopes { Scope }
 import ./windows { Window }
 
 // A member of staff's sign-in from outside, with all that leads back to it. `findings` has the
@@ -12,20 +13,28 @@ pub data Audit {
   findings: List<Finding>,
   sessions: List<MaintenanceSession>,
   left_out: Int,
+  scope: Scope?,
 }
 
-pub fn Audit.of(take evidence: Evidence, approved: [Window]) -> Audit {
+pub fn Audit.of(take evidence: Evidence, approved: [Window], take scope: Scope?) -> Audit {
   claim result.links == (old evidence).links and result.left_out == (old evidence).left_out
+  claim identical(result.scope, old scope)
 
   // Each action is judged once, in order.
   claim result.findings.size == (old evidence).actions.size
   claim every position, action in (old evidence).actions {
-    result.findings[position] == findings.judge((old evidence).links, action, approved)
+    result.findings[position] == findings.judge((old evidence).links, action, approved, old scope)
   }
 
-  judged = evidence.actions.map(action => findings.judge(evidence.links, action, approved))
+  judged = evidence.actions.map(action => findings.judge(evidence.links, action, approved, scope))
   sessions = maintenance_sessions(evidence.links, judged)
-  Audit { links: take evidence.links, findings: judged, sessions, left_out: evidence.left_out }
+  Audit {
+    links: take evidence.links,
+    findings: judged,
+    sessions,
+    left_out: evidence.left_out,
+    scope,
+  }
 }
 
 // In the order that they began.

@@ -16,7 +16,7 @@ test "actions are gathered under the staff sign-ins that they lead back to" {
     6 db action session=t account=root command=either
     7 db action session=j account=root command=backup
     """
-  audit = Audit.of(evidence_of(log), [])
+  audit = Audit.of(evidence_of(log), [], none)
   expect audit.sessions.map(session => (audit.links[session.sign_in].source.line, session.findings))
     == [(1, [1, 2]), (3, [0, 2])]
   expect audit.findings.map(finding => audit.session_numbers(finding)) == [[2], [1], [2, 1], []]
@@ -25,5 +25,5 @@ test "actions are gathered under the staff sign-ins that they lead back to" {
 
 test "scheduled jobs alone need no attention" {
   log = "1 db scheduled session=j job=backup\n2 db action session=j account=root command=x"
-  expect not Audit.of(evidence_of(log), []).needs_attention()
+  expect not Audit.of(evidence_of(log), [], none).needs_attention()
 }

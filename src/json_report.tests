@@ -9,7 +9,7 @@ test "an action is written with its verdict, its windows and its chain" {
     4 db end session=s
     """
   window = Window { job: "CHG-1", person: "Ann", host: "db", start: minute(0), end: minute(9) }
-  audit = Audit.of(evidence_of(log), [window])
+  audit = Audit.of(evidence_of(log), [window], none)
   expect line(audit, audit.findings[0])
     == [
       `{"time":"2027-01-04T22:03:00.000Z","host":"db","account":"admin","command":"ls",`,
@@ -34,7 +34,7 @@ test "candidates aren't written as the author, and jobs are kept apart from peop
     4 db attach session=j terminal=t
     5 db action session=t account=admin command=x
     """
-  audit = Audit.of(evidence_of(log), [])
+  audit = Audit.of(evidence_of(log), [], none)
   for index, jobs in ["", `"backup"`] {
     expect line(audit, audit.findings[index]).contains(
       `"person":null,"candidate_people":["Ann"],"candidate_scheduled_jobs":[`

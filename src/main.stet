@@ -101,7 +101,7 @@ fn run_audit(options: Options) -> Audit {
   claim if succeeds {
     any windows.parse returned approved {
       every finding in result.findings {
-        finding == findings.judge(result.links, finding.action, approved)
+        finding == findings.judge(result.links, finding.action, approved, result.scope)
       }
     }
   }
@@ -117,7 +117,7 @@ fn run_audit(options: Options) -> Audit {
   }
 
   evidence = linking.link(read_history(options.logs, known), known)
-  Audit.of(evidence, approved)
+  Audit.of(evidence, approved, none)
 }
 
 fn print_report(audit: Audit, as_json: Bool) {

@@ -3,6 +3,7 @@
 import ./chains { Step, chain_names_whom_it_leads_to, way_is_in_chain }
 import ./findings { judge }
 import ./links { Action, Author, Link, LinkId }
+import ./scopes { Scope }
 import ./terms { is_only_by, is_sound, is_way, is_whole, leads_on_to, names }
 import ./windows { Window }
 
@@ -20,15 +21,16 @@ pub proof fn nobody_is_named_by_coincidence(
   all: [Link],
   action: Action,
   approved: [Window],
+  scope: Scope?,
   who: Author,
 ) {
-  claim if judge(all, action, approved) returns finding {
+  claim if judge(all, action, approved, scope) returns finding {
     if finding.attribution.candidates.has(who) {
       any way: [LinkId] { leads_to(all, action, way, who) }
     }
   }
 
-  if judge(all, action, approved) returns finding {
+  if judge(all, action, approved, scope) returns finding {
     chain = finding.attribution.chain
     if chain.find_where(step => names(all, step.link, who)) is some(position) {
       way_to_is_a_way_back(all, action, chain, position)
@@ -42,19 +44,20 @@ pub proof fn nobody_takes_the_blame_for_another(
   all: [Link],
   action: Action,
   approved: [Window],
+  scope: Scope?,
   way: [LinkId],
   who: Author,
 ) {
   require leads_to(all, action, way, who)
 
-  claim if judge(all, action, approved) returns finding {
+  claim if judge(all, action, approved, scope) returns finding {
     finding.attribution.candidates.has(who)
       and (finding.verdict is :several_candidates | :unknown_author
         or finding.attribution.candidates == [who])
       and not (who is :scheduled_job(_) and finding.verdict is :approved | :outside_window)
   }
 
-  if judge(all, action, approved) returns finding {
+  if judge(all, action, approved, scope) returns finding {
     way_is_in_chain(all, action, finding.attribution.chain, way, way.size - 1)
   }
 }
@@ -64,13 +67,16 @@ pub proof fn a_broken_way_is_never_overlooked(
   all: [Link],
   action: Action,
   approved: [Window],
+  scope: Scope?,
   way: [LinkId],
 ) {
   require is_way_back(all, action, way) and not is_whole(all, way[way.size - 1], action.at)
 
-  claim if judge(all, action, approved) returns finding { finding.verdict == :unknown_author }
+  claim if judge(all, action, approved, scope) returns finding {
+    finding.verdict == :unknown_author
+  }
 
-  if judge(all, action, approved) returns finding {
+  if judge(all, action, approved, scope) returns finding {
     way_is_in_chain(all, action, finding.attribution.chain, way, way.size - 1)
   }
 }
@@ -80,16 +86,17 @@ pub proof fn every_branch_leads_to_the_author(
   all: [Link],
   action: Action,
   approved: [Window],
+  scope: Scope?,
   way: [LinkId],
   who: Author,
 ) {
   require is_way_back(all, action, way)
 
-  claim if judge(all, action, approved) returns finding {
+  claim if judge(all, action, approved, scope) returns finding {
     if is_only_by(finding.attribution, who) { leads_on_to(all, way[way.size - 1], who, action.at) }
   }
 
-  if judge(all, action, approved) returns finding {
+  if judge(all, action, approved, scope) returns finding {
     chain = finding.attribution.chain
     way_is_in_chain(all, action, chain, way, way.size - 1)
     if finding.attribution.gap is none {
@@ -99,9 +106,14 @@ pub proof fn every_branch_leads_to_the_author(
 }
 
 // No approval changes who is named, or settles an action that had no single author.
-pub proof fn windows_never_choose_the_author(all: [Link], action: Action, approved: [Window]) {
-  claim if judge(all, action, approved) returns finding {
-    if judge(all, action, []) returns unapproved {
+pub proof fn windows_never_choose_the_author(
+  all: [Link],
+  action: Action,
+  approved: [Window],
+  scope: Scope?,
+) {
+  claim if judge(all, action, approved, scope) returns finding {
+    if judge(all, action, [], scope) returns unapproved {
       finding.attribution == unapproved.attribution
         and (finding.verdict == unapproved.verdict or unapproved.verdict == :outside_window)
     }

@@ -10,6 +10,7 @@ import ./linking { link }
 import ./links { Action, Link, LinkId, Name }
 import ./log_terms { is_in_order }
 import ./records { Record, Route }
+import ./scopes { Scope }
 import ./site { Site }
 import ./terms { is_in, names, was_live }
 import ./windows { Window }
@@ -30,12 +31,13 @@ pub proof fn reuse_never_hands_work_to_an_earlier_holder(
   known: Site,
   action: Action,
   approved: [Window],
+  scope: Scope?,
   record: Record,
 ) {
   require is_in_order(history), history.has(record), record.at < action.at
 
   claim if link(history, known) returns evidence {
-    if judge(evidence.links, action, approved) returns finding {
+    if judge(evidence.links, action, approved, scope) returns finding {
       every step in finding.attribution.chain { not rules_out(record, evidence.links[step.link]) }
     }
   }
@@ -55,13 +57,14 @@ pub proof fn nobody_is_blamed_after_detaching(
   known: Site,
   action: Action,
   approved: [Window],
+  scope: Scope?,
   detach: Record,
   terminal: LinkId,
 ) {
   require is_in_order(history), history.has(detach), detach.at < action.at
 
   claim if link(history, known) returns evidence {
-    if judge(evidence.links, action, approved) returns finding {
+    if judge(evidence.links, action, approved, scope) returns finding {
       every step in finding.attribution.chain {
         attachment = evidence.links[step.link]
         if is_at_terminal(evidence.links, detach, terminal)
@@ -100,6 +103,7 @@ pub proof fn nobody_at_a_terminal_is_overlooked(
   known: Site,
   action: Action,
   approved: [Window],
+  scope: Scope?,
   attach: Record,
   terminal: LinkId,
   client: LinkId,
@@ -108,7 +112,7 @@ pub proof fn nobody_at_a_terminal_is_overlooked(
   require every record in history { not interrupts(record, attach, action.at) }
 
   claim if link(history, known) returns evidence {
-    if judge(evidence.links, action, approved) returns finding {
+    if judge(evidence.links, action, approved, scope) returns finding {
       if attach.event is :attach(id, _)
           and is_at_terminal(evidence.links, attach, terminal)
           and held_at(evidence.links, client, Name.session(attach.host, id), attach.at)
@@ -175,12 +179,13 @@ pub proof fn nobody_is_named_without_their_own_sign_in(
   known: Site,
   action: Action,
   approved: [Window],
+  scope: Scope?,
   person: Text,
 ) {
   require is_in_order(history)
 
   claim if link(history, known) returns evidence {
-    if judge(evidence.links, action, approved) returns finding {
+    if judge(evidence.links, action, approved, scope) returns finding {
       if finding.attribution.candidates.has(:person(person)) {
         any step in finding.attribution.chain {
           any record in history {

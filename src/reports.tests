@@ -3,7 +3,8 @@ import json
 import ./audit { Audit }
 import ./findings { Verdict }
 import ./json_report
-import ./sample { evidence_of_files, minute }
+import ./sample { evidence_of_files, minute, scope_of }
+import ./scopes { Scope }
 import ./text_report
 import ./windows { Window }
 import ./world { World, nobody, stranger }
@@ -19,28 +20,38 @@ fn approved_work() -> List<Window> {
   ]
 }
 
-fn true_verdict(drivers: Set<Text>, at: Int, host: Str) -> Verdict {
+// Every action in a world is x, under admin.
+const scope_rows = """
+  change,CHG-1,db,admin,<word>
+  change,CHG-1,app,admin,x
+  change,CHG-2,app,admin,y
+  scheduled,backup,db,admin,x
+  scheduled,backup,app,root,x
+  """
+
+fn true_verdict(drivers: Set<Text>, at: Int, host: Str, has_scope: Bool) -> Verdict {
   if drivers.has(nobody) or drivers.has(stranger) { return :unknown_author }
   [author] = drivers.keys() else return :several_candidates
   match (author[..], host) {
-    ("job:backup", _) => :scheduled
+    ("job:backup", _) => if has_scope and host != "db" { :outside_scope } else { :scheduled }
     ("Ann", "db") if at < 100 => :approved
-    ("Bob", "app") if 100 <= at < 900 => :approved
+    ("Bob", "app") if 100 <= at < 900 => if has_scope { :outside_scope } else { :approved }
     else => :outside_window
   }
 }
 
 // The second file is the whole log, so it supplies just the lines that the first doesn't have.
-fn true_actions(world: World, first_file_size: Int) -> List<TrueAction> {
+fn true_actions(world: World, first_file_size: Int, has_scope: Bool) -> List<TrueAction> {
   var actions = List<TrueAction>()
   for index, line in world.log {
     [at, host, "action", ..] = line.words().list() else continue
     drivers = world.drivers[actions.size]
-    verdict = true_verdict(drivers, at.to_int() else panic("it's a minute"), host)
+    verdict = true_verdict(drivers, at.to_int() else panic("it's a minute"), host, has_scope)
+    has_author = verdict is not :several_candidates | :unknown_author
     actions.push(TrueAction {
       record: if index < first_file_size { "log:{index + 1}" } else { "log2:{index + 1}" },
       verdict,
-      person: if verdict is :approved | :outside_window { drivers.keys()[0] } else { none },
+      person: if has_author and not drivers.has("job:backup") { drivers.keys()[0] } else { none },
     })
   }
 
@@ -65,8 +76,10 @@ test "both reports list each action once, with its true verdict and author" (see
   world = World.after(seed, steps: 200, steps_per_minute: 1, is_tidy: each(true, false))
   half = world.log.count(line => line.cut(' ').0.to_int() is some(at) and at < 100)
   evidence = evidence_of_files([world.log[..half].join("\n"), world.log.join("\n")])
-  audit = Audit.of(evidence, approved_work())
-  expected = true_actions(world, half)
+  has_scope = each(false, true)
+  scope: Scope? = if has_scope { scope_of(scope_rows, approved_work()) } else { none }
+  audit = Audit.of(evidence, approved_work(), scope)
+  expected = true_actions(world, half, has_scope)
 
   var lines = List<Text>()
   for index, action in expected {
@@ -86,11 +99,12 @@ test "both reports list each action once, with its true verdict and author" (see
 }
 
 test "the made-up worlds reach every verdict" {
+  has_scope = each(false, true)
   var reached = Set<Verdict>()
   for seed in 0..10 {
     world = World.after(u64(seed), steps: 200, steps_per_minute: 1)
-    for action in true_actions(world, 0) { reached.add(action.verdict) }
+    for action in true_actions(world, 0, has_scope) { reached.add(action.verdict) }
   }
 
-  expect reached.size == Verdict.all.size
+  expect reached == Set.of(Verdict.all.filter(verdict => has_scope or verdict != :outside_scope))
 }

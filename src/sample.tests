@@ -5,7 +5,9 @@ import ./linking
 import ./links { Evidence }
 import ./logs
 import ./records { Record }
+import ./scopes { Scope }
 import ./site { Site }
+import ./windows { Window }
 
 pub const site_json = """
   \{
@@ -52,6 +54,12 @@ pub fn evidence_of_files(files: [Str]) -> Evidence {
   }
 
   linking.link(logs.merge(parsed), sample_site())
+}
+
+// The rows are given without their header, so the first is scope:2.
+pub fn scope_of(rows: Str, approved: [Window]) -> Scope {
+  text = "kind,job,host,account,command\n{rows}"
+  scopes.parse("scope", text, sample_site(), approved) catch e { panic("{e.reason}") }
 }
 
 // Says who is behind each action: its candidates, and then the gap in its chain if there is one.

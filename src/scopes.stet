@@ -1,8 +1,11 @@
 // What each job was approved to run.
 import csv
 import ./csv_files
+import ./links { Action }
+import ./patterns
 import ./records { Source }
 import ./site { Site }
+import ./terms { describes }
 import ./windows { Window }
 
 // In the order that a report shows them.
@@ -14,9 +17,52 @@ pub data Job { kind: JobKind, name: Text }
 // `job` may run what `command` matches, on `host` and under `account`.
 pub data Row { job: Job, host: Text, account: Text, command: Text, source: Source }
 
-pub type Scope { pub readonly rows: List<Row> }
+// `by_job` has the positions of each job's rows, so that an action needn't be compared with them
+// all.
+pub type Scope { pub readonly rows: List<Row>, by_job: Map<Job, List<Size>> }
+  claim is_index_of(@rows, @by_job)
 
-pub fn Scope.of(take rows: List<Row>) -> Scope { Scope { rows } }
+spec fn is_index_of(rows: [Row], by_job: Map<Job, List<Size>>) -> Bool {
+  (every job, positions in by_job {
+    every position in positions { position < rows.size and rows[position].job == job }
+  })
+    and every position, row in rows {
+      by_job.get(row.job) is some(positions) and positions.has(position)
+    }
+}
+
+pub fn Scope.of(take rows: List<Row>) -> Scope {
+  claim result.rows == old rows
+
+  var by_job = Map<Job, List<Size>>()
+  for position, row in rows { by_job.get_or_insert(row.job, []).push(position) }
+  Scope { rows, by_job }
+}
+
+// The positions of those jobs' rows that allow the action, in the file's order.
+pub fn Scope.rows_allowing(self, action: Action, jobs: [Job]) -> List<Size> {
+  claim every position in result { position < @rows.size }
+  claim every position, row in @rows {
+    result.has(position) == (jobs.has(row.job) and describes(row, action))
+  }
+
+  var allowing = List<Size>()
+  for job in jobs {
+    positions = @by_job.get(job) else continue
+    for position in positions {
+      if @rows[position].allows(action) { allowing.push(position) }
+    }
+  }
+
+  allowing.sort()
+  allowing
+}
+
+fn Row.allows(self, action: Action) -> Bool {
+  claim result == describes(self, action)
+
+  @host == action.host and @account == action.account and patterns.matches(@command, action.command)
+}
 
 data Cells { kind: Text, job: Text, host: Text, account: Text, command: Text }
 

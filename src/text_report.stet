@@ -14,6 +14,7 @@ pub fn render(audit: Audit) -> Text {
     "{audit.findings.size.with_noun("action", "actions")} under shared accounts",
   )
   for verdict in Verdict.all {
+    if verdict == :outside_scope and audit.scope is none { continue }
     add_line(edit out, 1, "{"{verdict.title}:".pad_end(28)} {audit.count(verdict).with_commas()}")
   }
 
@@ -89,7 +90,7 @@ fn headline(audit: Audit, finding: Finding) -> Text {
   numbers = audit.session_numbers(finding).map(number => "#{number}")
   sessions = if numbers.is_empty() { "" } else { " ({numbers.join(", ")})" }
   match finding.verdict {
-    :approved | :outside_window | :scheduled => "By {names[0]}{sessions}"
+    :approved | :outside_window | :outside_scope | :scheduled => "By {names[0]}{sessions}"
     :several_candidates => "By {names.join(" or ")}{sessions}"
     :unknown_author if names.is_empty() => "By someone unknown"
     :unknown_author => "By {names.join(" or ")}{sessions}, or someone unknown"

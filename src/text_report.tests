@@ -1,6 +1,6 @@
 import ./sample { evidence_of }
 
-fn report_of(log: Str) -> Text { render(Audit.of(evidence_of(log), [])) }
+fn report_of(log: Str) -> Text { render(Audit.of(evidence_of(log), [], none)) }
 
 test "a shared terminal's chain has a branch for each attachment" {
   log = """
