@@ -1,9 +1,11 @@
 // The report for programs: one JSON object for each action.
+import format
 import json { Json }
 import ./audit { Audit }
 import ./chains { Step }
 import ./findings { Finding, Verdict }
 import ./links { Gap }
+import ./scopes { Scope }
 import ./terms { is_only_by }
 import ./wording
 
@@ -21,7 +23,13 @@ data ActionJson {
   windows: List<WindowJson>,
   maintenance_sessions: List<Int>,
   chain: List<StepJson>,
+  scope: format.Flat<ScopeJson>,
 }
+
+// This is a record of its own so that, with no scope, its field is left out and isn't null.
+data ScopeJson { allowed_by: List<RowJson>? }
+
+data RowJson { job: Text, record: Text }
 
 data WindowJson { job: Text, person: Text, start: Moment, end: Moment }
 
@@ -90,7 +98,17 @@ fn action_json(audit: Audit, finding: Finding) -> ActionJson {
     }),
     maintenance_sessions: audit.session_numbers(finding),
     chain: finding.attribution.chain.map(step => step_json(audit, step, action.at)),
+    scope: format.Flat(ScopeJson {
+      allowed_by: audit.scope.map(scope => rows_json(scope, finding)),
+    }),
   }
+}
+
+fn rows_json(scope: Scope, finding: Finding) -> List<RowJson> {
+  finding.allowed_by.map(position => {
+    row = scope.rows[position]
+    RowJson { job: row.job.name, record: "{row.source}" }
+  })
 }
 
 fn step_json(audit: Audit, step: Step, at: Moment) -> StepJson {

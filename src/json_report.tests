@@ -1,4 +1,4 @@
-import ./sample { evidence_of, minute }
+import ./sample { evidence_of, minute, scope_of }
 import ./windows { Window }
 
 test "an action is written with its verdict, its windows and its chain" {
@@ -42,4 +42,16 @@ test "candidates aren't written as the author, and jobs are kept apart from peop
         + `],"gap":"start_not_logged"`
     )
   }
+}
+
+test "with a scope, a line ends with the rows that allowed its action" {
+  log = """
+    1 db scheduled session=j job=backup
+    2 db action session=j account=admin command=x
+    3 db action session=j account=admin command=y
+    """
+  audit = Audit.of(evidence_of(log), [], scope_of("scheduled,backup,db,admin,x", []))
+  expect line(audit, audit.findings[0])
+    .ends_with(`}],"allowed_by":[{"job":"backup","record":"scope:2"}]}`)
+  expect line(audit, audit.findings[1]).ends_with(`}],"allowed_by":[]}`)
 }

@@ -1,4 +1,4 @@
-// admin-trace [--json] --site FILE --windows FILE LOG...
+// admin-trace [--json] --site FILE --windows FILE [--scope FILE] LOG...
 //
 // Only this module touches files and streams. The others take bytes and return values.
 import cli
@@ -14,15 +14,17 @@ import ./logs
 import ./promises
 import ./record_promises
 import ./records { Record }
+import ./scopes { Scope }
 import ./site { Site }
 import ./text_report
-import ./windows
+import ./windows { Window }
 
 // Shows who was behind each action under a shared account, and whether it was approved. Exits with
 // 1 if any action needs attention, and with 2 if an input can't be used.
 data Options {
   site: cli.File,     // the hosts, people and shared accounts, as JSON
   windows: cli.File,  // the approved maintenance windows, as CSV
+  scope: cli.File?,   // what each job may run, as CSV
   json: Bool,         // print a line of JSON for each action, in place of the report
   logs: LogFiles,     // the logs, in any order
 }
@@ -35,6 +37,13 @@ data BadInput { message: Text }
 
 fn read_text(file: cli.File) -> Text {
   io.read_text(file.path()) catch e { fail BadInput { message: "{e.unquoted()}" } }
+}
+
+fn read_scope(file: cli.File, known: Site, approved: [Window]) -> Scope {
+  text = read_text(file)
+  scopes.parse(file.text(), text, known, approved) catch e {
+    fail BadInput { message: "{file.text()}: {e.reason}" }
+  }
 }
 
 fn read_history(files: [cli.File], known: Site) -> List<Record> {
@@ -106,6 +115,12 @@ fn run_audit(options: Options) -> Audit {
     }
   }
 
+  // A scope that's given is never ignored.
+  claim if succeeds { (result.scope is none) == (options.scope is none) }
+  claim if succeeds and result.scope is some(scope) {
+    any scopes.parse returned parsed { identical(parsed, scope) }
+  }
+
   site_text = read_text(options.site)
   known = site.parse(site_text) catch e {
     fail BadInput { message: "{options.site.text()}: {e.reason}" }
@@ -116,8 +131,9 @@ fn run_audit(options: Options) -> Audit {
     fail BadInput { message: "{options.windows.text()}: {e.reason}" }
   }
 
+  scope = options.scope.map(file => read_scope(file, known, approved))
   evidence = linking.link(read_history(options.logs, known), known)
-  Audit.of(evidence, approved, none)
+  Audit.of(evidence, approved, scope)
 }
 
 fn print_report(audit: Audit, as_json: Bool) {
