@@ -4,6 +4,7 @@ import printf
 import ./audit { Audit, MaintenanceSession }
 import ./chains { Step }
 import ./findings { Finding, Verdict }
+import ./scopes { Scope }
 import ./wording
 
 pub fn render(audit: Audit) -> Text {
@@ -75,13 +76,25 @@ fn add_section(edit out: Text, audit: Audit, verdict: Verdict) {
     out.add("\n")
     add_line(edit out, 0, headline(audit, first))
     for line in windows { add_line(edit out, 1, line) }
-    for position in positions {
-      action = audit.findings[position].action
-      run = "{action.account}@{action.host} {json.quote(action.command)}"
-      add_line(edit out, 1, "* {wording.moment(action.at)} {run}  [{action.source}]")
+    if verdict == :outside_scope {
+      jobs = findings.authors_jobs(first.attribution, first.windows)
+      add_line(edit out, 1, "Tried against {jobs.map(job => wording.job(job)).join(", ")}")
     }
 
+    for position in positions { add_action(edit out, audit.findings[position], audit.scope) }
     add_chain(edit out, audit, first)
+  }
+}
+
+fn add_action(edit out: Text, finding: Finding, scope: Scope?) {
+  action = finding.action
+  run = "{action.account}@{action.host} {json.quote(action.command)}"
+  add_line(edit out, 1, "* {wording.moment(action.at)} {run}  [{action.source}]")
+
+  given = scope else return
+  for position in finding.allowed_by {
+    row = given.rows[position]
+    add_line(edit out, 2, "Allowed by {wording.job(row.job)}  [{row.source}]")
   }
 }
 

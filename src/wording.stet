@@ -1,6 +1,7 @@
-// Puts times, authors and links into words.
+// Puts times, authors, jobs and links into words.
 import time
 import ./links { Author, Link }
+import ./scopes { Job }
 
 // In UTC, with a fraction of a second only if there is one.
 pub fn moment(at: Moment) -> Text { time.format(at).replace(".000Z", "Z") }
@@ -14,6 +15,13 @@ pub fn author(who: Author) -> Text {
   match who {
     :person(name) => name
     :scheduled_job(name) => "the scheduled job {name}"
+  }
+}
+
+pub fn job(which: Job) -> Text {
+  match which.kind {
+    :change => "change {which.name}"
+    :scheduled => "scheduled job {which.name}"
   }
 }
 
