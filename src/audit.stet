@@ -1,12 +1,16 @@
-// The whole result: a finding for each action, and the maintenance sessions behind them.
+// The whole result: a finding for each action, the maintenance sessions behind them, and the jobs
+// that allowed them.
 import ./findings { Finding, Verdict }
 import ./links { Evidence, Link, LinkId }
-import ./scopes { Scope }
+import ./scopes { Job, Row, Scope }
 import ./windows { Window }
 
 // A member of staff's sign-in from outside, with all that leads back to it. `findings` has the
 // positions of the actions that it was, or may have been, behind.
 pub data MaintenanceSession { sign_in: LinkId, findings: List<Size> }
+
+// `findings` has the positions of the actions that the job allowed, in order of time.
+pub data JobWork { job: Job, findings: List<Size> = [], unused_rows: List<Row> = [] }
 
 pub data Audit {
   links: List<Link>,
@@ -14,6 +18,7 @@ pub data Audit {
   sessions: List<MaintenanceSession>,
   left_out: Int,
   scope: Scope?,
+  jobs: List<JobWork>,  // empty if there's no scope
 }
 
 pub fn Audit.of(take evidence: Evidence, approved: [Window], take scope: Scope?) -> Audit {
@@ -28,12 +33,14 @@ pub fn Audit.of(take evidence: Evidence, approved: [Window], take scope: Scope?)
 
   judged = evidence.actions.map(action => findings.judge(evidence.links, action, approved, scope))
   sessions = maintenance_sessions(evidence.links, judged)
+  jobs = scope.map(given => work_by_job(given, approved, judged)) else []
   Audit {
     links: take evidence.links,
     findings: judged,
     sessions,
     left_out: evidence.left_out,
     scope,
+    jobs,
   }
 }
 
@@ -54,6 +61,26 @@ fn maintenance_sessions(all: [Link], judged: [Finding]) -> List<MaintenanceSessi
 
 fn is_staff_entry(link: Link) -> Bool {
   link.kind is :sign_in(_) and link.gap is none and not link.authors.is_empty()
+}
+
+// Each job in the windows or the scope, changes first, in order of name.
+fn work_by_job(scope: Scope, approved: [Window], judged: [Finding]) -> List<JobWork> {
+  listed = approved.map(window => Job.of(window)) + scope.rows.map(row => row.job)
+  var work = Map.of(listed, job => (job, JobWork { job }))
+  var is_used = List.filled(scope.rows.size, false)
+  for position, finding in judged {
+    for row in finding.allowed_by {
+      is_used[row] = true
+      edit allowed = work[scope.rows[row].job].findings
+      if allowed.last() != position { allowed.push(position) }
+    }
+  }
+
+  for position, row in scope.rows {
+    if not is_used[position] { work[row.job].unused_rows.push(row) }
+  }
+
+  work.values().sorted_by(done => (Int(done.job.kind), done.job.name[..]))
 }
 
 // Sessions are numbered from 1. Returns the numbers of those that a finding's chain reaches.

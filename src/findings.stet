@@ -59,7 +59,7 @@ pub fn judge(all: [Link], action: Action, approved: [Window], scope: Scope?) -> 
 // The jobs whose rows could allow an action, each once.
 pub fn authors_jobs(attribution: Attribution, open: [Window]) -> List<Job> {
   match attribution.author() {
-    some(:person(_)) => Set.of(open.map(window => Job { kind: :change, name: window.job })).keys()
+    some(:person(_)) => Set.of(open.map(window => Job.of(window))).keys()
     some(:scheduled_job(name)) => [Job { kind: :scheduled, name }]
     none => []
   }

@@ -14,6 +14,8 @@ pub type JobKind = change | scheduled
 // A change and a scheduled job are different jobs, even under one name.
 pub data Job { kind: JobKind, name: Text }
 
+pub fn Job.of(window: Window) -> Job { Job { kind: :change, name: window.job } }
+
 // `job` may run what `command` matches, on `host` and under `account`.
 pub data Row { job: Job, host: Text, account: Text, command: Text, source: Source }
 

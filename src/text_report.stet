@@ -1,7 +1,6 @@
 // The report for people to read.
-import json
 import printf
-import ./audit { Audit, MaintenanceSession }
+import ./audit { Audit, JobWork, MaintenanceSession }
 import ./chains { Step }
 import ./findings { Finding, Verdict }
 import ./scopes { Scope }
@@ -31,6 +30,8 @@ pub fn render(audit: Audit) -> Text {
   if not audit.sessions.is_empty() { add_heading(edit out, "Maintenance sessions") }
   for position, session in audit.sessions { add_session(edit out, audit, position + 1, session) }
   for verdict in Verdict.all { add_section(edit out, audit, verdict) }
+  if audit.scope is not none { add_heading(edit out, "Jobs") }
+  for work in audit.jobs { add_job(edit out, audit, work) }
   out
 }
 
@@ -88,7 +89,7 @@ fn add_section(edit out: Text, audit: Audit, verdict: Verdict) {
 
 fn add_action(edit out: Text, finding: Finding, scope: Scope?) {
   action = finding.action
-  run = "{action.account}@{action.host} {json.quote(action.command)}"
+  run = wording.command(action.account, action.host, action.command)
   add_line(edit out, 1, "* {wording.moment(action.at)} {run}  [{action.source}]")
 
   given = scope else return
@@ -159,5 +160,23 @@ fn add_chain(edit out: Text, audit: Audit, finding: Finding) {
   // These two belong to the whole chain, and not to one of its links.
   if finding.attribution.gap is some(gap) and gap is :no_session | :circular {
     add_line(edit out, 1, "Gap: {gap.explanation}")
+  }
+}
+
+fn add_job(edit out: Text, audit: Audit, work: JobWork) {
+  out.add("\n")
+  add_line(edit out, 0, "The {wording.job(work.job)}")
+  add_line(edit out, 1, "Allowed {work.findings.size.with_noun("action", "actions")}")
+  if work.findings.first() is some(first) and work.findings.last() is some(last) {
+    authors =
+      Set.of(work.findings.map(position => audit.findings[position].attribution.candidates[0]))
+    add_line(edit out, 1, "First at {wording.moment(audit.findings[first].action.at)}")
+    add_line(edit out, 1, "Last at {wording.moment(audit.findings[last].action.at)}")
+    add_line(edit out, 1, "Run by {authors.map(who => wording.author(who)).join(", ")}")
+  }
+
+  if not work.unused_rows.is_empty() { add_line(edit out, 1, "Rows that allowed nothing:") }
+  for row in work.unused_rows {
+    add_line(edit out, 2, "{wording.command(row.account, row.host, row.command)}  [{row.source}]")
   }
 }

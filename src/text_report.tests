@@ -150,3 +150,69 @@ test "with a scope, an action says which rows allowed it, or which jobs it was t
 
     """)
 }
+
+test "the last section has each job in either file, with what it allowed and what it didn't need" {
+  log = """
+    1 db console session=a account=ann
+    1 db console session=b account=bob
+    1 db scheduled session=j job=CHG-2
+    1 db scheduled session=k job=unlisted
+    2 db action session=a account=admin command=early
+    12 db action session=b account=admin command=ls
+    13 db action session=a account=admin command=ls
+    14 db action session=b account=admin command=pwd
+    15 db action session=j account=root command=dump
+    16 db action session=k account=root command=dump
+    17 db action session=a account=root command=dump
+    """
+  rows = """
+    scheduled,CHG-2,db,root,dump
+    scheduled,Backup,app,root,<any>
+    change,CHG-2,db,admin,early
+    change,CHG-2,db,admin,ls
+    change,CHG-10,db,admin,ls
+    change,CHG-2,db,admin,<word>
+    change,CHG-2,app,admin,ls
+    """
+  expect scoped_report_of(log, rows).cut_text("\nJobs\n").1 == """
+    ====
+
+    The change CHG-10
+      Allowed 1 action
+      First at 2027-01-04T22:13:00Z
+      Last at 2027-01-04T22:13:00Z
+      Run by Ann
+
+    The change CHG-2
+      Allowed 3 actions
+      First at 2027-01-04T22:12:00Z
+      Last at 2027-01-04T22:14:00Z
+      Run by Bob, Ann
+      Rows that allowed nothing:
+        admin@db "early"  [scope:4]
+        admin@app "ls"  [scope:8]
+
+    The scheduled job Backup
+      Allowed 0 actions
+      Rows that allowed nothing:
+        root@app "<any>"  [scope:3]
+
+    The scheduled job CHG-2
+      Allowed 1 action
+      First at 2027-01-04T22:15:00Z
+      Last at 2027-01-04T22:15:00Z
+      Run by the scheduled job CHG-2
+
+    """
+}
+
+test "a change with no rows is among the jobs" {
+  expect scoped_report_of("", "").cut_text("\nJobs\n").1
+    == "====\n\nThe change CHG-10\n  Allowed 0 actions\n\nThe change CHG-2\n  Allowed 0 actions\n"
+}
+
+test "a scope can't forge a line of the report or send the terminal an escape" {
+  report = scoped_report_of("", "scheduled,\"x\nBy Bob\u{1b}[2J\",db,root,\"ls\nBy Bob\u{202e}\"")
+  expect report.count("By Bob") == 2 and not report.contains("\nBy Bob")
+  expect not report.char_list().any(char => char != '\n' and char.is_unsafe_to_print())
+}

@@ -1,4 +1,5 @@
-// Puts times, authors, jobs and links into words.
+// Puts times, authors, jobs, commands and links into words.
+import json
 import time
 import ./links { Author, Link }
 import ./scopes { Job }
@@ -24,6 +25,8 @@ pub fn job(which: Job) -> Text {
     :scheduled => "scheduled job {which.name}"
   }
 }
+
+pub fn command(account: Str, host: Str, text: Str) -> Text { "{account}@{host} {json.quote(text)}" }
 
 pub fn what(link: Link) -> Text {
   session = "{link.host} session {link.session}"
