@@ -17,22 +17,30 @@ def stamp(second):
     return time.strftime("%Y-%m-%dT%H:%M:%SZ", time.gmtime(1_767_225_600 + second))
 
 
-def check(name, records, windows, expected):
+def check(name, records, windows, expected, scope=None):
+    """`expected` has the count of each verdict. `scope` has rows for admin on db."""
     with open("log", "w") as log:
         log.writelines(f"{stamp(second)} {text}\n" for second, text in records)
     with open("windows.csv", "w") as file:
         file.write("job,person,host,start,end\n")
         file.writelines(f"J{a},{who},db,{stamp(a)},{stamp(b)}\n" for who, a, b in windows)
 
-    began = time.time()
     command = [os.environ["PROGRAM"], "--site", "site.json", "--windows", "windows.csv", "log"]
+    if scope is not None:
+        with open("scope.csv", "w") as file:
+            file.write("kind,job,host,account,command\n")
+            file.writelines(f"change,{job},db,admin,{pattern}\n" for job, pattern in scope)
+        command += ["--scope", "scope.csv"]
+
+    began = time.time()
     run = subprocess.run(command, capture_output=True, text=True)
     print(f"{name}: {time.time() - began:.1f} s, {len(run.stdout):,} bytes")
-    assert run.returncode == (1 if any(expected[:3]) else 0), run.stderr
-    summary = run.stdout.split("\n", 6)[1:6]
+    assert run.returncode == (1 if any(expected[:-2]) else 0), run.stderr
+    summary = run.stdout.split("\n\n", 1)[0].splitlines()[1:]
     counts = [int(line.split()[-1].replace(",", "")) for line in summary]
     assert counts == expected, counts
     assert len(re.findall(r"^  \* ", run.stdout, re.MULTILINE)) == sum(expected)
+    return run.stdout
 
 
 def visits(count):
@@ -83,6 +91,12 @@ def ring(count, leads_out):
     yield 2, "db action session=t account=admin command=x"
 
 
+def long_commands():
+    yield 0, "db console session=1 account=ann"
+    yield 1, f"db action session=1 account=admin command={'a' * 100_000}"
+    yield 2, f"db action session=1 account=admin command={'a' * 99_999};"
+
+
 with open("site.json", "w") as site:
     json.dump({
         "shared_accounts": ["admin"],
@@ -97,3 +111,14 @@ check("nested switches", nested_switches(50_000 * SCALE), [("Ann", 0, 9)], [0, 0
 check("diamonds", diamonds(100), [("Ann", 0, 9)], [0, 0, 0, 1, 0])
 check("closed ring", ring(50_000 * SCALE, False), [("Ann", 0, 9)], [0, 0, 1, 0, 0])
 check("open ring", ring(50_000 * SCALE, True), [("Ann", 0, 9)], [0, 0, 0, 1, 0])
+
+# Each of 5,000 jobs has four rows, which allow four of a visit's ten steps.
+count = 10_000 * SCALE
+anns_windows = [("Ann", visit * 100, visit * 100 + 200) for visit in range(0, count, 2)]
+patterns = ["step0", "s<word>p1", "<words>2", "<word>ep3"]
+scope = [(f"J{start}", pattern) for _, start, _ in anns_windows for pattern in patterns]
+report = check("many jobs", visits(count), anns_windows, [count * 5, count * 3, 0, 0, count * 2, 0], scope)
+assert report.count("\n  Allowed 4 actions\n") == len(anns_windows)
+
+for piece in ["<word>", "<words>a", "<words>" + "a" * 2_500]:
+    check("long commands", long_commands(), [("Ann", 0, 9)], [0, 1, 0, 0, 1, 0], [("J0", piece * 20)])
