@@ -43,6 +43,7 @@ fn past_text(text: [u8], command: [u8], starts: [Size]) -> List<Size> {
 // are in order, so no stretch of the command has to be read twice.
 fn past_placeholder(allowed: AsciiSet, command: [u8], starts: [Size]) -> List<Size> {
   var ends = List<Size>(), end: Size = 0
+  ends.reserve(command.size)
   for start in starts {
     end = max(end, start)
     while end < command.size and allowed.has(command[end]) {
