@@ -1,5 +1,4 @@
 // The report for programs: one JSON object for each action.
-import format
 import json { Json }
 import ./audit { Audit }
 import ./chains { Step }
@@ -23,11 +22,8 @@ data ActionJson {
   windows: List<WindowJson>,
   maintenance_sessions: List<Int>,
   chain: List<StepJson>,
-  scope: format.Flat<ScopeJson>,
+  allowed_by: List<RowJson>??,  // doubly optional, so that with no scope it's left out and not null
 }
-
-// This is a record of its own so that, with no scope, its field is left out and isn't null.
-data ScopeJson { allowed_by: List<RowJson>? }
 
 data RowJson { job: Text, record: Text }
 
@@ -98,9 +94,7 @@ fn action_json(audit: Audit, finding: Finding) -> ActionJson {
     }),
     maintenance_sessions: audit.session_numbers(finding),
     chain: finding.attribution.chain.map(step => step_json(audit, step, action.at)),
-    scope: format.Flat(ScopeJson {
-      allowed_by: audit.scope.map(scope => rows_json(scope, finding)),
-    }),
+    allowed_by: audit.scope.map(scope => some(rows_json(scope, finding))),
   }
 }
 
