@@ -2,7 +2,7 @@
 import ./chains { Attribution }
 import ./links { Action, Link }
 import ./scopes { Job, Scope }
-import ./terms { allows, approves, is_faithful, is_in_scope }
+import ./terms { allows, approves, is_authors_job, is_faithful, is_in_scope, is_only_by }
 import ./windows { Window }
 
 // In the order that a report shows them.
@@ -28,6 +28,7 @@ pub data Finding {
 pub fn judge(all: [Link], action: Action, approved: [Window], scope: Scope?) -> Finding {
   claim result.action == action and is_faithful(all, action, result.attribution)
   claim is_verdict_for(result.verdict, action, result.attribution, approved, scope)
+  claim result.allowed_by.is_empty() == (scope is none or result.verdict.needs_attention)
   claim every position in result.allowed_by { scope is some(given) and position < given.rows.size }
   claim if scope is some(given) {
     every position, row in given.rows {
@@ -45,6 +46,20 @@ pub fn judge(all: [Link], action: Action, approved: [Window], scope: Scope?) -> 
     none => []
   }
 
+  prove every job: Job {
+    is_tried(job, attribution, open) == is_authors_job(job, action, attribution, approved)
+  }
+
+  prove if scope is some(given) {
+    every position, row in given.rows {
+      allowed_by.has(position) == allows(row, action, attribution, approved)
+    }
+  }
+
+  prove if not allowed_by.is_empty() { allowed_by.has(allowed_by[0]) }
+  prove is_in_scope(scope, action, attribution, approved)
+    == (scope is none or not allowed_by.is_empty())
+
   verdict: Verdict = match attribution.author() {
     none => if attribution.gap is none { :several_candidates } else { :unknown_author }
     some(:person(_)) if open.is_empty() => :outside_window
@@ -58,10 +73,22 @@ pub fn judge(all: [Link], action: Action, approved: [Window], scope: Scope?) -> 
 
 // The jobs whose rows could allow an action, each once.
 pub fn authors_jobs(attribution: Attribution, open: [Window]) -> List<Job> {
+  claim every job: Job { result.has(job) == is_tried(job, attribution, open) }
+
   match attribution.author() {
     some(:person(_)) => Set.of(open.map(window => Job.of(window))).keys()
     some(:scheduled_job(name)) => [Job { kind: :scheduled, name }]
     none => []
+  }
+}
+
+// As is_authors_job, but from the windows that were found to be open.
+pub spec fn is_tried(job: Job, found: Attribution, open: [Window]) -> Bool {
+  match job.kind {
+    :change => found.gap is none
+      and found.candidates is [:person(_)]
+      and any window in open { window.job == job.name }
+    :scheduled => is_only_by(found, :scheduled_job(job.name))
   }
 }
 

@@ -3,8 +3,9 @@
 import ./chains { Step, chain_names_whom_it_leads_to, way_is_in_chain }
 import ./findings { judge }
 import ./links { Action, Author, Link, LinkId }
+import ./pattern_terms { covers, fills }
 import ./scopes { Scope }
-import ./terms { is_only_by, is_sound, is_way, is_whole, leads_on_to, names }
+import ./terms { is_authors_job, is_only_by, is_sound, is_way, is_whole, leads_on_to, names }
 import ./windows { Window }
 
 // A way back from the action's session.
@@ -117,6 +118,62 @@ pub proof fn windows_never_choose_the_author(
       finding.attribution == unapproved.attribution
         and (finding.verdict == unapproved.verdict or unapproved.verdict == :outside_window)
     }
+  }
+}
+
+// With a scope, nothing passes unless a single row of its author's own job allows all of it.
+pub proof fn nothing_passes_without_a_row(
+  all: [Link],
+  action: Action,
+  approved: [Window],
+  scope: Scope,
+) {
+  claim if judge(all, action, approved, scope) returns finding {
+    finding.verdict.needs_attention or any row in scope.rows {
+      is_authors_job(row.job, action, finding.attribution, approved)
+        and row.host == action.host
+        and row.account == action.account
+        and covers(row.command, action.command)
+    }
+  }
+}
+
+// All that a scope can do is to object to an action that would have passed.
+pub proof fn a_scope_never_names_or_clears_anyone(
+  all: [Link],
+  action: Action,
+  approved: [Window],
+  scope: Scope,
+) {
+  claim if judge(all, action, approved, scope) returns finding {
+    if judge(all, action, approved, none) returns unscoped {
+      finding.attribution == unscoped.attribution
+        and finding.windows == unscoped.windows
+        and (finding.verdict == unscoped.verdict
+          or (finding.verdict == :outside_scope and not unscoped.verdict.needs_attention))
+    }
+  }
+}
+
+// Nobody can slip a second command, a redirection or an expansion in through a placeholder.
+pub proof fn a_placeholder_never_hides_shell_syntax(pattern: [u8], command: [u8], c: u8) {
+  require fills(pattern, command)
+  require c is ';' | '&' | '|' | '\n' | '<' | '>' | '$' | '`' | '(' | '*' | '\\' | '"' | '\''
+
+  claim command.count_of(c) <= pattern.count_of(c)
+  decreases pattern.size
+
+  if pattern.starts_with("<word>") or pattern.starts_with("<words>") {
+    rest = pattern[if pattern.starts_with("<word>") { 6 } else { 7 }..]
+    prove every size in 1..=command.size {
+      if fills(rest, command[size..]) and every filler in command[..size] { filler != c } {
+        command.count_of(c) <= rest.count_of(c)
+      }
+    } by {
+      a_placeholder_never_hides_shell_syntax(rest, command[size..], c)
+    }
+  } else if pattern.size > 0 {
+    a_placeholder_never_hides_shell_syntax(pattern[1..], command[1..], c)
   }
 }
 

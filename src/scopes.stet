@@ -49,9 +49,21 @@ pub fn Scope.rows_allowing(self, action: Action, jobs: [Job]) -> List<Size> {
   }
 
   var allowing = List<Size>()
-  for job in jobs {
+  for done, job in jobs {
+    invariant every position in allowing { position < @rows.size }
+    invariant every position, row in @rows {
+      allowing.has(position) == (jobs[..done].has(row.job) and describes(row, action))
+    }
+
     positions = @by_job.get(job) else continue
-    for position in positions {
+    spec earlier = allowing
+    for tried, position in positions {
+      invariant every found in allowing { found < @rows.size }
+      invariant every found, row in @rows {
+        allowing.has(found)
+          == (earlier.has(found) or (positions[..tried].has(found) and describes(row, action)))
+      }
+
       if @rows[position].allows(action) { allowing.push(position) }
     }
   }

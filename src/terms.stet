@@ -126,6 +126,7 @@ pub spec fn is_authors_job(
 }
 
 pub spec fn describes(row: Row, action: Action) -> Bool {
+  opaque
   row.host == action.host and row.account == action.account and covers(row.command, action.command)
 }
 
