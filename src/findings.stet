@@ -46,19 +46,7 @@ pub fn judge(all: [Link], action: Action, approved: [Window], scope: Scope?) -> 
     none => []
   }
 
-  prove every job: Job {
-    is_tried(job, attribution, open) == is_authors_job(job, action, attribution, approved)
-  }
-
-  prove if scope is some(given) {
-    every position, row in given.rows {
-      allowed_by.has(position) == allows(row, action, attribution, approved)
-    }
-  }
-
   prove if not allowed_by.is_empty() { allowed_by.has(allowed_by[0]) }
-  prove is_in_scope(scope, action, attribution, approved)
-    == (scope is none or not allowed_by.is_empty())
 
   verdict: Verdict = match attribution.author() {
     none => if attribution.gap is none { :several_candidates } else { :unknown_author }

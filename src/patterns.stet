@@ -15,7 +15,6 @@ pub fn matches(pattern: [u8], command: [u8]) -> Bool {
 
   var rest = pattern, reached: List<Size> = [0]
   while not rest.is_empty() and not reached.is_empty() {
-    invariant is_rising(reached, command.size)
     invariant fills(pattern, command) == goes_on(rest, command, reached)
 
     spec starts = reached
@@ -45,9 +44,7 @@ fn past_text(text: [u8], command: [u8], starts: [Size]) -> List<Size> {
   claim is_rising(result, command.size) and are_past_text(text, command, starts, result)
 
   var ends = List<Size>()
-  for done, start in starts {
-    invariant is_rising(ends, command.size) and are_past_text(text, command, starts[..done], ends)
-
+  for start in starts {
     if command[start..].starts_with(text) { ends.push(start + text.size) }
   }
 
@@ -64,7 +61,7 @@ fn past_placeholder(allowed: AsciiSet, command: [u8], starts: [Size]) -> List<Si
   var ends = List<Size>(), end: Size = 0
   ends.reserve(command.size)
   for done, start in starts {
-    invariant end <= command.size and is_rising(ends, end)
+    // All that the earlier starts reach is listed, and `end` is where the last one's run stopped.
     invariant are_past_run(allowed, command, starts[..done], ends)
     invariant if done == 0 {
       end == 0

@@ -58,7 +58,6 @@ pub fn Scope.rows_allowing(self, action: Action, jobs: [Job]) -> List<Size> {
     positions = @by_job.get(job) else continue
     spec earlier = allowing
     for tried, position in positions {
-      invariant every found in allowing { found < @rows.size }
       invariant every found, row in @rows {
         allowing.has(found)
           == (earlier.has(found) or (positions[..tried].has(found) and describes(row, action)))

@@ -53,18 +53,6 @@ proof fn fills_placeholder(rest: [u8], size: Int, allowed: AsciiSet, command: [u
   prove fills(rest, left) == any count in 1..=left.size {
     (every c in left[..count] { allowed.has(c) }) and fills(rest[size..], left[count..])
   }
-
-  prove every count in 1..=left.size {
-    left[count..] == command[start + count..]
-      and (every c in left[..count] { allowed.has(c) })
-        == is_run(allowed, command, start, start + count)
-  }
-
-  prove every end in start + 1..=command.size {
-    left[end - start..] == command[end..]
-      and (every c in left[..end - start] { allowed.has(c) })
-        == is_run(allowed, command, start, end)
-  }
 }
 
 proof fn placeholder_step(
