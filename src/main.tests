@@ -6,6 +6,8 @@ const example_logs = embed "../example/logs/"
 const example_site: [u8] = embed "../example/site.json"
 const example_windows: [u8] = embed "../example/windows.csv"
 const example_report: [u8] = embed "../example/report.txt"
+const example_scope: [u8] = embed "../example/scope.csv"
+const example_scoped_report: [u8] = embed "../example/scoped-report.txt"
 
 const options = "--site site.json --windows windows.csv"
 
@@ -31,6 +33,14 @@ test "the example gives its report, in any order of its logs, and with each give
   with_example(() => {
     expect run_command("{options} {given.join(" ")}")
       == CommandResult { exit_code: 1, stdout: example_report.utf8_lossy() }
+  })
+}
+
+test "the example gives its other report with its scope" with scenarios {
+  with_example(() => {
+    write_file("scope.csv", example_scope)
+    expect run_command("{options} --scope scope.csv {log_names().join(" ")}")
+      == CommandResult { exit_code: 1, stdout: example_scoped_report.utf8_lossy() }
   })
 }
 

@@ -155,7 +155,8 @@ pub proof fn a_scope_never_names_or_clears_anyone(
   }
 }
 
-// Nobody can slip a second command, a redirection or an expansion in through a placeholder.
+// Nobody can slip a second command or an expansion in through a placeholder. For < and > this says
+// less, since the placeholders' own brackets are counted.
 pub proof fn a_placeholder_never_hides_shell_syntax(pattern: [u8], command: [u8], c: u8) {
   require fills(pattern, command)
   require c is ';' | '&' | '|' | '\n' | '<' | '>' | '$' | '`' | '(' | '*' | '\\' | '"' | '\''

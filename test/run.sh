@@ -24,6 +24,9 @@ options='--site site.json --windows windows.csv'
 expect_exit 1 "$PROGRAM" $options logs/*
 diff report.txt out
 
+expect_exit 1 "$PROGRAM" $options --scope scope.csv logs/*
+diff scoped-report.txt out
+
 # A log can come from a pipe, as it would from zcat.
 mkfifo pipe
 cat logs/* > pipe &
