@@ -1,7 +1,7 @@
 # Notes
 
 ## Open questions about the spec
-- Should a scope's `command` keep the spaces at its ends? The file is "read as the windows are", which drops the spaces and tabs around every cell, even a quoted one, but commands are compared "exactly, including case and spaces". For now the cell is trimmed and the logged command never is, so one that begins or ends with a space needs `<words>` there, or `<any>`.
+- What if a person's address is also a server's, or is a loopback address? A sign-in from a person's address "is that person's", but anyone on that server, or a scheduled job there, could have made it, so that would break rules 3, 4, 5 and 9. For now the site is accepted and the sign-in stays a hop, on which the address counts only as an account or a key does. Should such a site be refused?
 
 ## Rules that must always hold
 1. Nobody is named for an action just because they were signed in. A chain of logged links has to lead from the action to them.
@@ -16,6 +16,8 @@
 10. One server's connection never hides another's from a sign-in that could have come by either.
 11. With a scope, no action passes unless a single row of its author's own job allows its host, its account and its whole command.
 12. A scope never changes who is named, and never clears an action that needed attention.
+13. An address never pushes aside the owner of the account or the key that was used.
+14. If nobody has an address, every report is as it was before people could have them.
 
 ## Other rules
 - The command reads one line format of its own, and the security team exports to that. A stock auth.log doesn't say which session opened a connection or attached to a terminal.
@@ -35,8 +37,8 @@
 - Servers may share an address, at once or in turn. A port is its server's own, so a server's records end only the connections that it opened, and a disconnect with no connect there reaches back to that server's last connection on the port.
 - A sign-in leads to every server's connection that was open on its addresses and ports and isn't used up, oldest first, and several are a tie. One with no logged start counts as opened as early as it could have been. A loopback connection stays with its own host.
 - A connection carries one sign-in. A second sign-in on the same port needs a connection of its own, and two connections that can't be told apart carry only two.
-- A hop belongs to whoever is behind its connection, whatever account or key it used. If the connection wasn't logged, the credentials' owner is a candidate, and the author is unknown.
-- A sign-in from outside with one person's account and another's key makes both candidates.
+- A hop belongs to whoever is behind its connection, whatever account, key or address it used. If the connection wasn't logged, their owners are candidates, and the author is unknown.
+- A sign-in from outside makes candidates of its account's owner, then its key's, then its `from` address's, each once. An account or a key that's nobody's doesn't stop the address from naming its owner.
 - One broken branch makes the author unknown, even if another leads to a person. That includes a client left attached from a second terminal that nobody is attached to.
 - A link whose live links lead to no person or job makes the author unknown, however long the loop. The chain's gap is then `circular`, unless it has another, and no step gets a gap for it. A loop that leads out to a person or a job is no gap.
 - A scheduled job is known by its name, needs no window, and makes the exit code 1 only by going outside a scope. If it shares a terminal with a person, both are candidates.
@@ -45,6 +47,7 @@
 - A line that two files have at one timestamp is the same event, and counts once, since exports overlap. One that a single file has twice counts twice. What a file has before such a record stays before it.
 - Precision is checked once every log has been read, so a line that can't be used for another reason is reported first.
 - An empty windows file approves nothing, and an empty scope allows nothing. Any other needs its header.
+- A scope's `command` loses the spaces and tabs at its ends, even if it's quoted, and a logged command never does. So one that begins or ends with a space needs `<words>` there, or `<any>`.
 - A scope's row counts once for an action, however many windows its job had open. Two rows that say the same both count.
 - A `change` row may name a host where its job has no window, and a `scheduled` row a job that never ran. They just allow nothing.
 - The Jobs section sorts names by their bytes, so CHG-10 comes before CHG-2, and capitals come first. A scheduled job that's only in the logs isn't listed there.
