@@ -568,3 +568,31 @@ test "a scope that can't be used gives its place and no report" with scenarios {
     }
   })
 }
+
+test "a scope's command is trimmed, even in quotes, and a logged command never is" with scenarios {
+  scope = """
+    kind,job,host,account,command
+    change,CHG-1,core,admin," ls "
+    change,CHG-1,core,admin,id<words>
+    """
+  log = """
+    21:50:00Z core console session=1 account=alice
+    22:01:00Z core action session=1 account=admin command="ls"
+    22:02:00Z core action session=1 account=admin command=" ls "
+    22:03:00Z core action session=1 account=admin command=" ls"
+    22:04:00Z core action session=1 account=admin command="ls "
+    22:05:00Z core action session=1 account=admin command="id "
+    """
+  with_example(() => {
+    write_file("windows.csv", one_change)
+    (exit_code, actions) = run_with_scope(scope, log)
+    expect exit_code == 1
+    expect actions == [
+      "approved CHG-1@scope.csv:2",
+      "outside_scope",
+      "outside_scope",
+      "outside_scope",
+      "approved CHG-1@scope.csv:3",
+    ]
+  })
+}
