@@ -18,9 +18,9 @@ pub const site_json = """
       "db": ["10.0.0.3", "172.17.0.1"]
     },
     "people": \{
-      "Ann": \{ "accounts": ["ann"], "keys": ["key-ann"] },
+      "Ann": \{ "accounts": ["ann"], "keys": ["key-ann"], "addresses": ["198.51.100.1"] },
       "Bob": \{ "accounts": ["bob"], "keys": ["key-bob"] },
-      "Cy": \{ "accounts": ["cy"] }
+      "Cy": \{ "accounts": ["cy"], "addresses": ["198.51.100.3", "2001:db8::3"] }
     }
   }
   """

@@ -4,7 +4,7 @@ import json { Json }
 
 pub data BadSite { reason: Text }
 
-data Credentials { accounts: List<Text> = [], keys: List<Text> = [] }
+data Credentials { accounts: List<Text> = [], keys: List<Text> = [], addresses: List<Addr> = [] }
 
 data SiteFile {
   shared_accounts: List<Text>,
@@ -21,6 +21,7 @@ pub type Site {
   people: Set<Text>,
   account_owners: Map<Text, Text>,
   key_owners: Map<Text, Text>,
+  address_owners: Map<Addr, Text>,
 }
 
 pub fn parse(text: Str) -> Site {
@@ -35,6 +36,7 @@ pub fn parse(text: Str) -> Site {
   }
 
   var account_owners = Map<Text, Text>(), key_owners = Map<Text, Text>()
+  var address_owners = Map<Addr, Text>()
   for person, credentials in file.people {
     for account in credentials.accounts {
       if file.shared_accounts.has(account) {
@@ -45,6 +47,9 @@ pub fn parse(text: Str) -> Site {
     }
 
     for key in credentials.keys { set_owner(edit key_owners, key, person) }
+    for address in credentials.addresses {
+      set_owner(edit address_owners, address.unmapped(), person)
+    }
   }
 
   people = Set.of(file.people.keys())
@@ -55,10 +60,11 @@ pub fn parse(text: Str) -> Site {
     people,
     account_owners,
     key_owners,
+    address_owners,
   }
 }
 
-fn set_owner(edit owners: Map<Text, Text>, credential: Str, person: Str) {
+fn set_owner<K: Key + Copy + Shown>(edit owners: Map<K, Text>, take credential: K, person: Str) {
   owner = owners.get_or_insert(credential, person)
   if owner != person {
     fail BadSite { reason: "{credential} belongs to both {owner} and {person}" }

@@ -43,3 +43,28 @@ test "a mistake in the file is refused" {
   expect refusal(`"Cy"`, `"Ann"`).contains("appears twice")
   expect refusal(`"app"`, `"db"`).contains("appears twice")
 }
+
+test "an address is refused if two people have it, however it's written" {
+  expect refusal("198.51.100.3", each("198.51.100.1", "::ffff:198.51.100.1", "::FFFF:c633:6401"))
+    == "198.51.100.1 belongs to both Ann and Cy"
+  expect refusal("198.51.100.1", "2001:DB8:0:0:0:0:0:3") == "2001:db8::3 belongs to both Ann and Cy"
+}
+
+test "one person may list an address twice" {
+  expect refusal("2001:db8::3", each("198.51.100.3", "::ffff:198.51.100.3")) == "accepted"
+}
+
+test "each of a person's addresses has to be one address" {
+  entry = each(
+    "198.51.100.0/24",
+    "198.51.100.1/32",
+    "198.51.100.1-198.51.100.2",
+    "198.51.100.1:22",
+    "198.51.100.01",
+    "[2001:db8::1]",
+    "fe80::1%eth0",
+    "ann.example",
+    "",
+  )
+  expect refusal("198.51.100.1", entry).contains("must be an IP address")
+}
