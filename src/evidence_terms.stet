@@ -19,11 +19,15 @@ pub spec fn leads_to_parent(all: [Link], id: LinkId, link: Link, parent: Text) -
     }
 }
 
-// The sign-in names just those who own its account or its key.
+pub spec fn is_by(known: Site, sign_in: SignIn, person: Text) -> Bool {
+  known.is_owner(person, sign_in.account, sign_in.key)
+    or (sign_in.route is some(route) and known.is_at(person, route.from.address))
+}
+
+// The sign-in names just those who own its account, its key or the address that it came from.
 pub spec fn names_owners(known: Site, sign_in: SignIn, authors: [Author]) -> Bool {
   every who: Author {
-    authors.has(who)
-      == (who is :person(name) and known.is_owner(name, sign_in.account, sign_in.key))
+    authors.has(who) == (who is :person(name) and is_by(known, sign_in, name))
   }
 }
 

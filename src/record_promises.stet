@@ -2,7 +2,7 @@
 // a history to the finding for an action.
 import ./attachment_terms { is_about, is_at_terminal, outlives }
 import ./evidence_terms {
-  are_links_of, has_origin, is_carrier, leads_to_attachments, stays_on_its_host,
+  are_links_of, has_origin, is_by, is_carrier, leads_to_attachments, stays_on_its_host,
 }
 import ./findings { judge }
 import ./link_terms { ends, held_at, is_assumed, name_freed_by, name_of, name_taken_by, starts }
@@ -170,10 +170,11 @@ pub proof fn no_server_hides_anothers_connection(
 }
 
 pub spec fn is_sign_in_by(known: Site, record: Record, person: Text) -> Bool {
-  record.event is :sign_in(_, sign_in) and known.is_owner(person, sign_in.account, sign_in.key)
+  record.event is :sign_in(_, sign_in) and is_by(known, sign_in, person)
 }
 
-// A person is a candidate only if the chain has a logged sign-in with their own account or key.
+// A person is a candidate only if the chain has a logged sign-in with their own account or key, or
+// from their own address.
 pub proof fn nobody_is_named_without_their_own_sign_in(
   history: [Record],
   known: Site,

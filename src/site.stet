@@ -90,13 +90,23 @@ pub spec fn Site.is_owner(self, person: Text, account: Text, key: Text?) -> Bool
   @account_owners.get(account) == person or (key is some(used) and @key_owners.get(used) == person)
 }
 
-// The people whom a sign-in's credentials name. There are two if one's key opened another's
-// account.
-pub fn Site.owners(self, account: Str, key: Text?) -> List<Text> {
-  claim every person: Text { result.has(person) == @is_owner(person, account, key) }
+pub spec fn Site.is_at(self, person: Text, from: Addr?) -> Bool {
+  from is some(address) and @address_owners.get(address) == person
+}
+
+// The people whom a sign-in names: its account's owner, then its key's, then its address's. `from`
+// is none at a console.
+pub fn Site.owners(self, account: Str, key: Text?, from: Addr?) -> List<Text> {
+  claim every person: Text {
+    result.has(person) == (@is_owner(person, account, key) or @is_at(person, from))
+  }
 
   var owners = List<Text>()
   if @account_owners.get(account) is some(owner) { owners.push(owner) }
   if key is some(used) and @key_owners.get(used) is some(owner) { owners.push_unique(owner) }
+  if from is some(address) and @address_owners.get(address) is some(owner) {
+    owners.push_unique(owner)
+  }
+
   owners
 }

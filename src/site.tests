@@ -9,11 +9,22 @@ fn refusal(old_text: Str, new_text: Str) -> Text {
 
 test "an account or a key names its owner" {
   sample = sample_site()
-  expect sample.owners("ann", none) == ["Ann"]
-  expect sample.owners("ann", "key-ann") == ["Ann"]
-  expect sample.owners("admin", "key-bob") == ["Bob"]
-  expect sample.owners("ann", "key-bob") == ["Ann", "Bob"]
-  expect sample.owners("admin", "unlisted").is_empty()
+  expect sample.owners("ann", none, none) == ["Ann"]
+  expect sample.owners("ann", "key-ann", none) == ["Ann"]
+  expect sample.owners("admin", "key-bob", none) == ["Bob"]
+  expect sample.owners("ann", "key-bob", none) == ["Ann", "Bob"]
+  expect sample.owners("admin", "unlisted", none).is_empty()
+}
+
+test "an address names its owner, after the account's and the key's, and only once" {
+  sample = sample_site()
+  (anns, cys) = (address("198.51.100.1"), address(each("198.51.100.3", "2001:db8::3")))
+  expect sample.owners(each("admin", "unlisted"), each(none, "unlisted"), cys) == ["Cy"]
+  expect sample.owners("ann", "key-ann", anns) == ["Ann"]
+  expect sample.owners("admin", "key-bob", anns) == ["Bob", "Ann"]
+  expect sample.owners("ann", "key-bob", anns) == ["Ann", "Bob"]
+  expect sample.owners("bob", "key-ann", cys) == ["Bob", "Ann", "Cy"]
+  expect sample.owners("admin", none, address("198.51.100.2")).is_empty()
 }
 
 test "listed and loopback addresses are inside the site" {
