@@ -750,3 +750,51 @@ test "a range of addresses gives no report" with scenarios {
     )
   })
 }
+
+test "a hop stays a hop, even if its server's address is listed as a person's" with scenarios {
+  (host, route) = each(
+    ("gate", "from=10.0.0.1:40000 to=10.0.0.2:22"),
+    ("core", "from=127.0.0.1:40000 to=127.0.0.1:22"),
+  )
+  (start, expected) = each(
+    ("scheduled session=1 job=backup", "scheduled: backup"),
+    ("console session=1 account=bob", "outside_window: Bob Ruiz"),
+    ("console session=1 account=admin", "unknown_author:  (unknown_credential)"),
+  )
+  log = """
+    22:01:00Z {host} {start}
+    22:02:00Z {host} connect session=1 {route}
+    22:03:00Z core login session=2 account=admin {route}
+    22:04:00Z core action session=2 account=admin command=wipe
+    """
+  with_addresses(["10.0.0.1", "127.0.0.1"], [], () => {
+    expect verdicts(run_on([log])) == [expected]
+  })
+}
+
+test "a server's address makes its person only a candidate if the connection wasn't logged"
+    with scenarios {
+  log = """
+    22:01:00Z core login session=1 account=admin from=10.0.0.1:40000 to=10.0.0.2:22
+    22:02:00Z core login session=2 account=bob from=10.0.0.1:40001 to=10.0.0.2:22
+    22:03:00Z core action session=1 account=admin command=wipe
+    22:04:00Z core action session=2 account=admin command=wipe
+    """
+  with_addresses(["10.0.0.1"], [], () => {
+    expect verdicts(run_on([log])) == [
+      "unknown_author: Alice Ng (no_connection)",
+      "unknown_author: Bob Ruiz, Alice Ng (no_connection)",
+    ]
+  })
+}
+
+test "an address counts only as a sign-in's from" with scenarios {
+  log = """
+    22:01:00Z core login session=1 account=admin from=203.0.113.9:50100 to=10.0.0.2:22
+    22:02:00Z core connect session=1 from=10.0.0.2:40000 to=198.51.100.7:22
+    22:03:00Z core action session=1 account=admin command=wipe
+    """
+  with_addresses(["10.0.0.2", "198.51.100.7"], [], () => {
+    expect verdicts(run_on([log])) == ["unknown_author:  (unknown_credential)"]
+  })
+}
