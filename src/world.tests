@@ -103,12 +103,16 @@ fn World.open(edit self, host: Size, take feed: Feed, record: Str) {
   @write(host, "{record} session={id}")
 }
 
+// Ann and Cy have fixed addresses, from which the shared password is enough to know them.
 fn World.arrive(edit self, host: Size) {
-  outside = "from=192.0.2.1:5000 to=10.0.0.{host + 1}:22"
+  to = "to=10.0.0.{host + 1}:22"
+  outside = "from=192.0.2.1:5000 {to}"
   match @rng.below(8) {
-    0 | 1 => @open(host, :owner("Ann"), "login account=ann {outside}")
+    0 => @open(host, :owner("Ann"), "login account=ann {outside}")
+    1 => @open(host, :owner("Ann"), "login account=admin from=198.51.100.1:5000 {to}")
     2 | 3 => @open(host, :owner("Bob"), "login account=admin key=key-bob {outside}")
-    4 | 5 => @open(host, :owner("Cy"), "console account=cy")
+    4 => @open(host, :owner("Cy"), "console account=cy")
+    5 => @open(host, :owner("Cy"), "login account=root from=[::ffff:198.51.100.3]:6000 {to}")
     6 => @open(host, :owner("job:backup"), "scheduled job=backup")
     else => @open(host, :owner(stranger), "login account=admin {outside}")
   }

@@ -97,12 +97,24 @@ def long_commands():
     yield 2, f"db action session=1 account=admin command={'a' * 99_999};"
 
 
-with open("site.json", "w") as site:
-    json.dump({
-        "shared_accounts": ["admin"],
-        "hosts": {"gate": ["10.0.0.1"], "db": ["10.0.0.2"]},
-        "people": {"Ann": {"accounts": ["ann"]}, "Bob": {"accounts": ["bob"]}},
-    }, site)
+def address(number):
+    return f"2001:db8::{number >> 16:x}:{number & 0xffff:x}"
+
+
+def direct_sign_ins(count):
+    """Each is from another address, with the shared password."""
+    for visit in range(count):
+        yield visit, f"db login session={visit} account=admin from=[{address(visit)}]:5000 to=10.0.0.2:22"
+        yield visit, f"db action session={visit} account=admin command=x"
+
+
+def write_site(people):
+    with open("site.json", "w") as site:
+        hosts = {"gate": ["10.0.0.1"], "db": ["10.0.0.2"]}
+        json.dump({"shared_accounts": ["admin"], "hosts": hosts, "people": people}, site)
+
+
+write_site({"Ann": {"accounts": ["ann"]}, "Bob": {"accounts": ["bob"]}})
 
 count = 6_000 * SCALE
 anns_windows = [("Ann", visit * 100, visit * 100 + 200) for visit in range(0, count, 2)]
@@ -122,3 +134,9 @@ assert report.count("\n  Allowed 4 actions\n") == len(anns_windows)
 
 for piece in ["<word>", "<words>a", "<words>" + "a" * 2_500]:
     check("long commands", long_commands(), [("Ann", 0, 9)], [0, 1, 0, 0, 1, 0], [("J0", piece * 20)])
+
+# Of every three addresses, one is Ann's, one has an owner with no other, and one is nobody's.
+count = 20_000 * SCALE
+people = {f"P{number}": {"addresses": [address(3 * number + 1)]} for number in range(count)}
+write_site({"Ann": {"addresses": [address(3 * number) for number in range(count)]}, **people})
+check("many addresses", direct_sign_ins(3 * count), [("Ann", 0, 3 * count)], [count, 0, count, count, 0])
