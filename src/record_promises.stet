@@ -210,6 +210,34 @@ pub proof fn nobody_is_named_without_their_own_sign_in(
   }
 }
 
+// Whatever address a sign-in came from, the owner of its account or its key is a candidate, and
+// nobody else is the author. The exception is a hop whose connection was logged, which names
+// nobody.
+pub proof fn an_address_never_pushes_an_owner_aside(
+  history: [Record],
+  known: Site,
+  action: Action,
+  approved: [Window],
+  scope: Scope?,
+  id: LinkId,
+  owner: Text,
+) {
+  require is_in_order(history)
+
+  claim if link(history, known) returns evidence {
+    if judge(evidence.links, action, approved, scope) returns finding {
+      all = evidence.links
+      if is_in(finding.attribution.chain, id)
+          and all[id].kind is :sign_in(sign_in)
+          and known.is_owner(owner, sign_in.account, sign_in.key)
+          and not any behind in all[id].upstream { all[behind].kind is :connection(_) } {
+        finding.attribution.candidates.has(:person(owner))
+          and (finding.attribution.author() is not some(who) or who == :person(owner))
+      }
+    }
+  }
+}
+
 proof fn is_over_after(
   history: [Record],
   known: Site,

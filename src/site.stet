@@ -94,11 +94,30 @@ pub spec fn Site.is_at(self, person: Text, from: Addr?) -> Bool {
   from is some(address) and @address_owners.get(address) == person
 }
 
+// Whom a sign-in names if nobody has an address.
+spec fn Site.owners_without_address(self, account: Text, key: Text?) -> List<Text> {
+  keys_owner: Text? = if key is some(used) { @key_owners.get(used) } else { none }
+  match (@account_owners.get(account), keys_owner) {
+    (some(one), some(other)) if one != other => [one, other]
+    (some(one), _) | (none, some(one)) => [one]
+    (none, none) => []
+  }
+}
+
 // The people whom a sign-in names: its account's owner, then its key's, then its address's. `from`
 // is none at a console.
 pub fn Site.owners(self, account: Str, key: Text?, from: Addr?) -> List<Text> {
   claim every person: Text {
     result.has(person) == (@is_owner(person, account, key) or @is_at(person, from))
+  }
+
+  // An address only ever adds its owner, at the end, and one that's nobody's changes nothing.
+  claim if from is some(address)
+      and @address_owners.get(address) is some(owner)
+      and not @is_owner(owner, account, key) {
+    result == @owners_without_address(account, key) + [owner]
+  } else {
+    result == @owners_without_address(account, key)
   }
 
   var owners = List<Text>()
