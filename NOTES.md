@@ -1,7 +1,7 @@
 # Notes
 
 ## Open questions about the spec
-- What if a person's address is also a server's, or is a loopback address? A sign-in from a person's address "is that person's", but anyone on that server, or a scheduled job there, could have made it, so that would break rules 3, 4, 5 and 9. For now the site is accepted and the sign-in stays a hop, on which the address counts only as an account or a key does. Should such a site be refused?
+None.
 
 ## Rules that must always hold
 1. Nobody is named for an action just because they were signed in. A chain of logged links has to lead from the action to them.
@@ -18,6 +18,7 @@
 12. A scope never changes who is named, and never clears an action that needed attention.
 13. An address never pushes aside the owner of the account or the key that was used.
 14. If nobody has an address, every report is as it was before people could have them.
+15. A sign-in from a server's address or a loopback address is a hop, even if a person lists that address. Such a site is accepted, and on that hop the address counts only as an account or a key does.
 
 ## Other rules
 - The command reads one line format of its own, and the security team exports to that. A stock auth.log doesn't say which session opened a connection or attached to a terminal.
