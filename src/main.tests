@@ -798,3 +798,31 @@ test "an address counts only as a sign-in's from" with scenarios {
     expect verdicts(run_on([log])) == ["unknown_author:  (unknown_credential)"]
   })
 }
+
+const alice_reboots = """
+  22:01:00Z core console session=a account=alice
+  22:05:00Z core action session=a account=admin command=reboot
+  """
+
+test "an option that's given twice gives no report" with scenarios {
+  (flags, repeated) = each(
+    ("--scope strict.csv --scope loose.csv", "--scope"),
+    ("--scope loose.csv --scope=loose.csv", "--scope"),
+    ("--windows windows.csv", "--windows"),
+    ("--site site.json", "--site"),
+  )
+  with_example(() => {
+    write_file("strict.csv", "kind,job,host,account,command\nchange,CHG-1042,core,admin,df\n")
+    write_file("loose.csv", "kind,job,host,account,command\nchange,CHG-1042,core,admin,<any>\n")
+    result = run_on([alice_reboots], "--json {flags}")
+    expect result.exit_code == 2 and result.stdout == ""
+    expect result.stderr.contains("{repeated} was given twice")
+  })
+}
+
+test "--json and a log may be repeated" with scenarios {
+  with_example(() => {
+    result = run_on([alice_reboots], "--json a --json")
+    expect result.exit_code == 0 and verdicts(result) == ["approved: Alice Ng"]
+  })
+}
