@@ -826,3 +826,29 @@ test "--json and a log may be repeated" with scenarios {
     expect result.exit_code == 0 and verdicts(result) == ["approved: Alice Ng"]
   })
 }
+
+table Argument | option: Str  | file: Str {
+  site         | "--site "    | "site.json"
+  windows      | "--windows=" | "windows.csv"
+  scope        | "--scope "   | "scope.csv"
+  log          | ""           | "logs/actions.txt"
+}
+
+type Arguments = List<Argument> where it.size <= 3
+
+// A run that doesn't notice a missing file can't have read it.
+test "every file that the command line names is read, or the run is refused" (
+  before: Arguments,
+  lost: Argument,
+  after: Arguments,
+) with scenarios {
+  needed = [Argument.site, :windows, :log].filter(one => not (before + [lost] + after).has(one))
+  words = before.map(one => "{one.option}{one.file}")
+    + ["{lost.option}missing"]
+    + (after + needed).map(one => "{one.option}{one.file}")
+  with_example(() => {
+    write_file("scope.csv", example_scope)
+    result = run_command(words.join(" "))
+    expect result.exit_code == 2 and result.stdout == ""
+  })
+}
