@@ -19,6 +19,7 @@ None.
 13. An address never pushes aside the owner of the account or the key that was used.
 14. If nobody has an address, every report is as it was before people could have them.
 15. A sign-in from a server's address or a loopback address is a hop, even if a person lists that address. Such a site is accepted, and on that hop the address counts only as an account or a key does.
+16. Every file that the command line names is read, or the run is refused.
 
 ## Other rules
 - The command reads one line format of its own, and the security team exports to that. A stock auth.log doesn't say which session opened a connection or attached to a terminal.

@@ -25,7 +25,7 @@ data Options {
   site: cli.File,     // the hosts, people and shared accounts, as JSON
   windows: cli.File,  // the approved maintenance windows, as CSV
   scope: cli.File?,   // what each job may run, as CSV
-  json: Bool,         // print a line of JSON for each action, in place of the report
+  json: List<Bool>,   // print a line of JSON for each action, in place of the report
   logs: LogFiles,     // the logs, in any order
 }
 
@@ -158,12 +158,13 @@ fn main() -> u8 {
     result == if not print_report returned _ { 3 } else if audit.is_all_clear() { 0 } else { 1 }
   }
 
-  options = cli.read<Options>("admin-trace") catch e { return cli.report(e) }
+  // A second --scope would otherwise replace the first. Only a List may be repeated.
+  options = cli.read<Options>("admin-trace", reject_repeats: true) catch e { return cli.report(e) }
   audit = run_audit(options) catch e {
     return io.report(2, "admin-trace: {system.unquoted_line(e.message)}")
   }
 
-  print_report(audit, options.json) catch e {
+  print_report(audit, as_json: not options.json.is_empty()) catch e {
     return io.report(3, "admin-trace: the report is incomplete: {e}")
   }
 
