@@ -94,3 +94,10 @@ expect Fields.parse("a=rm -rf b=2") fails BadRecord {
 expect Fields.parse("a=rm -rf") fails BadRecord { reason: `expected name=value, but found "-rf"` }
 expect Fields.parse(`a="open`) fails BadRecord { reason: "a= is badly quoted" }
 expect Fields.parse(`a="x"b=2`) fails BadRecord { reason: "a= is badly quoted" }
+
+test "half of a surrogate pair is refused in any field" {
+  half = each(`\ud83d`, `\uDCE9`, `\ude00\ud83d`, `\ud83d\ud83d\ude00`, `\ud83d\u0041`, `\\\udce9`)
+  expect Fields.parse("a=1 b=\"{each("", "x")}{half}{each("", "y")}\"") fails BadRecord {
+    reason: "b= escapes half of a surrogate pair",
+  }
+}

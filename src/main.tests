@@ -852,3 +852,28 @@ test "every file that the command line names is read, or the run is refused" (
     expect result.exit_code == 2 and result.stdout == ""
   })
 }
+
+fn alice_runs(commands: [Str]) -> Text {
+  actions =
+    commands.map(command => "22:05:00Z core action session=a account=admin command={command}")
+  "22:01:00Z core console session=a account=alice\n{actions.join("\n")}"
+}
+
+test "a command with half of a surrogate pair gives its place and no report" with scenarios {
+  second = `22:05:00Z core action session=a account=admin command="rm caf\udce8"`
+  with_example(() => {
+    expect run_on([alice_runs([`"rm caf\udce9"`]), second])
+      == refused("a:2: command= escapes half of a surrogate pair")
+  })
+}
+
+test "a whole pair, U+FFFD, an escaped backslash and an unquoted value are all read"
+    with scenarios {
+  log = alice_runs([`"rm \ud83d\ude00"`, `"rm caf\\udce9"`, `"rm caf\ufffd"`, `caf\udce9`])
+  with_example(() => {
+    result = run_on([log])
+    expect result.exit_code == 0
+    expect result.stdout.lines().map(line => "{json.parse(line).at("command").text()}")
+      == ["rm \u{1f600}", `rm caf\udce9`, "rm caf\u{fffd}", `caf\udce9`]
+  })
+}

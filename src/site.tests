@@ -79,3 +79,9 @@ test "each of a person's addresses has to be one address" {
   )
   expect refusal("198.51.100.1", entry).contains("must be an IP address")
 }
+
+test "half of a surrogate pair is refused, since two names could be read as one" {
+  name = each("root", "gate", "Ann", "key-bob")
+  expect refusal(name, name + `\udce9`).ends_with("has half of a surrogate pair")
+  expect refusal(name, name + each(`\ud83d\ude00`, `\ufffd`, `\\udce9`)) == "accepted"
+}
