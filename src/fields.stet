@@ -50,7 +50,14 @@ fn decode_value(name: Str, written: Str) -> Text {
   }
 
   if not written.has('"') { return written }
-  json.try_decode<Text>(written) else fail BadRecord { reason: "{name}= is badly quoted" }
+  value = json.try_decode<Text>(written) else fail BadRecord { reason: "{name}= is badly quoted" }
+
+  // Any such half is decoded as U+FFFD, so values that differ would be read as the same.
+  if json.has_lone_surrogate(written) {
+    fail BadRecord { reason: "{name}= escapes half of a surrogate pair" }
+  }
+
+  value
 }
 
 // An empty value counts as a missing one.
