@@ -214,3 +214,39 @@ test "an end in one log doesn't take the id's next holder, from another log, off
     """
   expect authors_in_files([sign_ins, switches, terminals]) == ["Ann (upstream_ended)"]
 }
+
+const ann_in_t = "2 db terminal session=t\n2 db attach session=a terminal=t"
+
+test "a session's end ends all its attachments, and its id's next holder gets none of them" {
+  log = """
+    {ann_in_t}
+    3 db attach session=b terminal=t
+    3 db attach session=b terminal=t
+    4 db attach session=b terminal=t
+    5 db detach session=b terminal=t
+    6 $act
+    7 db end session=b
+    8 $act
+    9 db console session=b account=cy
+    10 db attach session=b terminal=t
+    11 $act
+    12 db detach session=b terminal=t
+    13 $act
+    """
+  expect authors_of(log) == ["Ann Bob", "Ann", "Ann Cy", "Ann"]
+}
+
+test "a client from before the logs stays attached when its id turns out to be a terminal's" {
+  // It attaches twice and detaches once, and in between Bob is seen to attach to it.
+  (second_attach, answer) = each((4, "Ann (no_parent)"), (6, "Ann Bob (start_not_logged)"))
+  log = """
+    {ann_in_t}
+    3 db attach session=own terminal=t
+    {second_attach} db attach session=own terminal=t
+    5 db attach session=b terminal=own
+    7 db detach session=own terminal=t
+    9 $act
+    """
+  expect authors_of(log) == [answer]
+  expect authors_of("{log}\n8 db detach session=own terminal=t") == ["Ann"]
+}

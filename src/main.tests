@@ -877,3 +877,58 @@ test "a whole pair, U+FFFD, an escaped backslash and an unquoted value are all r
       == ["rm \u{1f600}", `rm caf\udce9`, "rm caf\u{fffd}", `caf\udce9`]
   })
 }
+
+const alices_terminal = """
+  22:01:00Z core console session=a account=alice
+  22:02:00Z core terminal session=t
+  22:02:00Z core attach session=a terminal=t
+  """
+
+// For each attachment in the chain of a line of JSON, the records that it cites, and any gap.
+fn attachments_in(line: Str) -> List<Text> {
+  action = json.parse(line)
+  steps = action.at("chain").items().filter(step => step.at("link").text().contains(" attached "))
+  steps.map(step => {
+    gap = if step.at("gap").opt_text() is some(name) { " ({name})" } else { "" }
+    "{step.at("records").items().map(record => record.text()).join(" ")}{gap}"
+  })
+}
+
+test "someone with a terminal open in two panes is still there when they close one" with scenarios {
+  log = """
+    {alices_terminal}
+    22:03:00Z core console session=b account=bob
+    22:03:00Z core terminal session=own
+    22:03:00Z core attach session=b terminal=own
+    22:04:00Z core attach session=own terminal=t
+    22:05:00Z core attach session=own terminal=t
+    22:06:00Z core detach session=own terminal=t
+    22:09:00Z core action session=t account=admin command=reboot
+    """
+  with_example(() => {
+    result = run_on([log])
+    expect result.exit_code == 1 and verdicts(result) == ["several_candidates: Alice Ng, Bob Ruiz"]
+    expect attachments_in(result.stdout) == ["a:3", "a:8", "a:6"]
+  })
+}
+
+test "each attach makes an attachment of its own, and a detach ends the oldest" with scenarios {
+  log = """
+    {alices_terminal}
+    22:03:00Z core console session=b account=bob
+    22:04:00Z core attach session=b terminal=t
+    22:05:00Z core attach session=b terminal=t
+    22:06:00Z core action session=t account=admin command=df
+    22:07:00Z core detach session=b terminal=t
+    22:08:00Z core action session=t account=admin command=sync
+    22:09:00Z core detach session=b terminal=t
+    22:10:00Z core action session=t account=admin command=reboot
+    """
+  with_example(() => {
+    result = run_on([log])
+    both = "several_candidates: Alice Ng, Bob Ruiz"
+    expect result.exit_code == 1 and verdicts(result) == [both, both, "approved: Alice Ng"]
+    expect result.stdout.lines().map(line => attachments_in(line).join(", "))
+      == ["a:3, a:5 a:8, a:6 a:10", "a:3, a:6 a:10", "a:3"]
+  })
+}
