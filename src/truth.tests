@@ -1,7 +1,7 @@
 // Compares what the program makes of a made-up world's logs with what really happened there.
 import random
 import ./sample { authors_in, authors_in_files }
-import ./world { World, nobody, stranger }
+import ./world { Habits, World, nobody, stranger }
 
 data Answer { candidates: Set<Text>, has_gap: Bool }
 
@@ -20,18 +20,33 @@ fn hides_nobody(answer: Answer, drivers: Set<Text>) -> Bool {
   answer.has_gap or (answer.candidates.has_all(named(drivers)) and not drivers.has(stranger))
 }
 
+fn each_habit() -> Habits { Habits { attaches_twice: each(false, true) } }
+
 test "with whole logs and exact times, the candidates are just those who could have acted" (
   seed: u64,
 ) {
-  world = World.after(seed, steps: 200, steps_per_minute: 1, is_tidy: each(true, false))
+  set_time_limit(120s)
+  world = World.after(
+    seed,
+    steps: 200,
+    steps_per_minute: 1,
+    is_tidy: each(true, false),
+    habits: each_habit(),
+  )
   expect answers(world.log) == world.drivers.map(drivers => {
     Answer { candidates: named(drivers), has_gap: drivers.has(nobody) or drivers.has(stranger) }
   })
 }
 
 test "when many records have the same time, nobody who could have acted is left out" (seed: u64) {
-  world =
-    World.after(seed, steps: 200, steps_per_minute: each(2, 5, 40), is_tidy: each(true, false))
+  set_time_limit(120s)
+  world = World.after(
+    seed,
+    steps: 200,
+    steps_per_minute: each(2, 5, 40),
+    is_tidy: each(true, false),
+    habits: each_habit(),
+  )
   found = answers(world.log)
   expect found.size == world.drivers.size
   for index, drivers in world.drivers {
@@ -45,7 +60,7 @@ fn minute_of(line: Str) -> Str { line.cut(' ').0 }
 // A link is live all through the minute in which it begins or ends, so only the others are exact.
 test "a tie at one time never makes a wrong answer at another look sure" (seed: u64) {
   set_time_limit(120s)
-  world = World.in_bursts(seed, bursts: 6, steps_per_minute: each(10, 20, 40))
+  world = World.in_bursts(seed, bursts: 6, steps_per_minute: each(10, 20, 40), habits: each_habit())
   busy = Set.of(world.log.filter(line => not line.contains(" action ")).map(minute_of))
   found = answers(world.log)
   for index, line in world.log.filter(line => line.contains(" action ")) {
@@ -186,7 +201,7 @@ test "a lost end hides nobody even if the logs begin just before it" (seed: u64)
 
 test "a terminal whose start is lost hides nobody, however long it's left running" (seed: u64) {
   set_time_limit(120s)
-  world = World.in_bursts(seed, bursts: 10, steps_per_minute: each(10, 30))
+  world = World.in_bursts(seed, bursts: 10, steps_per_minute: each(10, 30), habits: each_habit())
   for lost, line in world.log {
     if not line.contains(" terminal session=") { continue }
     for index, answer in answers(world.log[..lost] + world.log[lost + 1..]) {

@@ -15,10 +15,16 @@ pub const stranger = "stranger"
 // Stands for a way in that had nobody at the other end.
 pub const nobody = "nobody"
 
+// What a world does besides the usual.
+pub data Habits {
+  attaches_twice: Bool = false,  // A client may open a terminal that it already has open.
+}
+
 pub type World {
   rng: random.Rng,
   steps_per_minute: Int,
   is_tidy: Bool,  // If not, a client may hang up with no detach, and a host may crash.
+  habits: Habits,
   step_count: Int = 0,
   shells: List<Shell> = [],
   pub readonly log: List<Text> = [],
@@ -27,8 +33,8 @@ pub type World {
   pub readonly lone_attaches: Set<Size> = Set(),  // the lines of those with no logged detach
 }
 
-pub fn World.after(seed: u64, steps: Int, steps_per_minute: Int, is_tidy: Bool = true) -> World {
-  var world = World { rng: random.new(seed), steps_per_minute, is_tidy }
+pub fn World.after(seed: u64, steps: Int, steps_per_minute: Int, is_tidy: Bool = true, habits: Habits = Habits {}) -> World {
+  var world = World { rng: random.new(seed), steps_per_minute, is_tidy, habits }
   for _ in 0..steps { world.step() }
 
   world.step_count += steps_per_minute
@@ -38,8 +44,8 @@ pub fn World.after(seed: u64, steps: Int, steps_per_minute: Int, is_tidy: Bool =
 
 // The logs just stop, with whatever is running left open. After each busy minute comes a quiet one,
 // in which nothing changes and each terminal runs a command.
-pub fn World.in_bursts(seed: u64, bursts: Int, steps_per_minute: Int) -> World {
-  var world = World { rng: random.new(seed), steps_per_minute, is_tidy: false }
+pub fn World.in_bursts(seed: u64, bursts: Int, steps_per_minute: Int, habits: Habits = Habits {}) -> World {
+  var world = World { rng: random.new(seed), steps_per_minute, is_tidy: false, habits }
   for _ in 0..bursts {
     for _ in 0..steps_per_minute - 1 { world.step() }
 
@@ -143,7 +149,9 @@ fn World.toggle_attachment(edit self, client: Size) {
   if terminals.is_empty() { return @open(here, :terminal([]), "terminal") }
 
   terminal = terminals[@rng.below(terminals.size)]
-  @set_attached(client, terminal, not @clients_of(terminal).has(client), is_logged: true)
+  attaches =
+    not @clients_of(terminal).has(client) or (@habits.attaches_twice and @rng.below(2) == 0)
+  @set_attached(client, terminal, attaches, is_logged: true)
 }
 
 fn World.clients_of(self, index: Size) -> List<Size> {
@@ -151,8 +159,13 @@ fn World.clients_of(self, index: Size) -> List<Size> {
 }
 
 fn World.set_attached(edit self, client: Size, terminal: Size, is_attached: Bool, is_logged: Bool) {
-  var clients = @clients_of(terminal).filter(other => other != client)
-  if is_attached { clients.push(client) }
+  var clients = @clients_of(terminal)
+  if is_attached {
+    clients.push(client)
+  } else {
+    _ = clients.remove(clients.find(client) else panic("only a client can detach"))
+  }
+
   @shells[terminal].feed = :terminal(clients)
 
   if is_attached { @attach_lines[(client, terminal)] = @log.size }
@@ -181,7 +194,7 @@ fn World.close(edit self, index: Size, hangs_up: Bool) {
 fn World.shut(edit self, index: Size, logs_detaches: Bool) {
   for client in @clients_of(index) { @set_attached(client, index, false, logs_detaches) }
   for other in 0..@shells.size {
-    if @clients_of(other).has(index) { @set_attached(index, other, false, logs_detaches) }
+    while @clients_of(other).has(index) { @set_attached(index, other, false, logs_detaches) }
   }
 
   @shells[index].is_open = false
