@@ -1,7 +1,7 @@
 # Notes
 
 ## Open questions about the spec
-None.
+- Should a detach end the oldest attachment even if that one is in doubt? One that was made just as its session's or its terminal's id changed hands may be the earlier holder's. If the session then attaches and detaches again, ending the oldest would leave the second attachment with no gap, and work could be approved as theirs after they'd left, against rule 2. For now those in doubt are ended last, so the session stays a candidate and the author is unknown.
 
 ## Rules that must always hold
 1. Nobody is named for an action just because they were signed in. A chain of logged links has to lead from the action to them.
@@ -20,6 +20,7 @@ None.
 14. If nobody has an address, every report is as it was before people could have them.
 15. A sign-in from a server's address or a loopback address is a hop, even if a person lists that address. Such a site is accepted, and on that hop the address counts only as an account or a key does.
 16. Every file that the command line names is read, or the run is refused.
+17. A session that has attached to a terminal more often than it has detached stays a candidate there until it or the terminal ends.
 
 ## Other rules
 - The command reads one line format of its own, and the security team exports to that. A stock auth.log doesn't say which session opened a connection or attached to a terminal.
@@ -33,6 +34,8 @@ None.
 - A link with no logged end lasts until its id or port is used again or its host boots. An attachment also ends with its client, though if that's someone unknown, only with their logged end.
 - An end with no start means that someone unknown held that id or port since its last holder. So does an action, a switch, a connection or an attach that uses an id after its end. One that uses an id before its first start makes someone unknown a holder at that start's timestamp, unless the host booted in between.
 - If an id changes hands at one timestamp, and its starts and ends aren't in one unbroken run of lines, an end may be paired with the wrong start. Where that leaves a holder with no end, the id counts as held by someone unknown from then on.
+- Each attach makes an attachment of its own. A detach ends only the oldest that its session has open to that terminal, though any that are in doubt go last, and the session's end ends them all.
+- If neither an attached client's start nor its end was logged, and its id turns out to be a terminal's, the two may be one session. So each detach by that terminal ends only one of that client's attachments.
 - A detach ends only an attachment that its own client made. If the client's id changes hands at that very timestamp, it's taken as the earlier holder's. With no attach, it makes its client a candidate since their last detach, and the author unknown. A detach that's logged after its client's end is that of the id's last holder, and one after its terminal's end is from the last terminal with that id.
 - If a terminal's id changes hands at an attach's own timestamp, its client is only a candidate for the new terminal's work, unless the attach is written after that terminal's start, in the same run of lines.
 - A terminal whose start isn't in the logs gives candidates but never an author, since someone may have been attached all along. It gives none before its first logged attach.

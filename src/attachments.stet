@@ -14,20 +14,16 @@ import ./records { Record }
 
 pub data Attachment { terminal: LinkId, link: Link }
 
-// `latest` has the position of each terminal's last attachment from each client id.
-type Attachments { all: List<Attachment> = [], latest: Map<(LinkId, Text), Size> = Map() }
-  claim every key, position in @latest {
-    position < @all.size
-      and key.0 == @all[position].terminal
-      and key.1 == @all[position].link.session
-  }
+// A terminal, and a client's id.
+type Pair = (LinkId, Text)
 
-  // Only the last of them can be open.
-  claim every position, each in @all {
-    each.link.end is not none
-      or (each.link.gap != :start_not_logged
-        and @latest.get((each.terminal, each.link.session)) == position)
-  }
+fn Attachment.pair(self) -> Pair { (@terminal, @link.session) }
+
+type Attachments {
+  all: List<Attachment> = [],
+  open: Map<Pair, Deque<Size>> = Map(),  // the positions of those with no end, oldest first
+  last_detaches: Map<Pair, Moment> = Map(),
+}
 
 // At that terminal, an attachment stands for the record, and none outlives it.
 pub spec fn heeds(all: [Link], found: [Attachment], record: Record, terminal: LinkId) -> Bool {
@@ -136,7 +132,17 @@ fn Attachments.attach(edit self, held: Holders, record: Record, take new: Attach
     new.link.gap = :terminal_reused
   }
 
-  @add(new)
+  pair = new.pair()
+  if new.link.upstream.first() is some(client) {
+    @end_leftovers(held, pair, client, Ending {
+      at: record.at,
+      source: record.source,
+      is_logged: false,
+    })
+  }
+
+  @open.get_or_insert(pair, Deque()).push_back(@all.size)
+  @all.push(new)
 }
 
 // An attachment often has no detach if its terminal is killed. So one that's wrongly given to the
@@ -157,26 +163,46 @@ fn Attachments.detach(edit self, held: Holders, record: Record, take new: Attach
   claim is_step(held.links, record, old @all, @all)
   claim heeds(held.links, @all, record, (old new).terminal)
 
+  pair = new.pair()
   clients = detaching_clients(held, :session(record.host, new.link.session), record.at)
   var since = held.links[new.terminal].start
   if clients.first() is some(client) { since = max(since, held.links[client].start) }
 
-  if @latest.get((new.terminal, new.link.session)) is some(last) {
-    // One from before this client began was made by an earlier holder of its id.
-    if @all[last].link.end is some(end) {
-      since = max(since, end.at)
-    } else if since <= @all[last].link.start {
-      @all[last].link.end = Ending.logged(record)
-      return
+  passed_on = Ending { at: since, source: record.source, is_logged: false }
+  if clients.first() is some(client) { @end_leftovers(held, pair, client, passed_on) }
+
+  last_detach = @last_detaches.get(pair) else since
+  @last_detaches[pair] = record.at
+  if @next_to_end(pair) is some(place) {
+    if since <= @all[@open[pair][place]].link.start {
+      return @end(pair, place, Ending.logged(record))
     }
+
+    // It's from before this client is known to have had the id, so it may not be its own.
+    @end(pair, place, passed_on)
   }
 
-  new.link.start = since
+  new.link.start = max(since, last_detach)
   new.link.end = Ending.logged(record)
   new.link.upstream = clients
   new.link.gap = :start_not_logged
-  @add(new)
+  @all.push(new)
 }
+
+// The place, among the pair's open attachments, of the one that a detach ends. That's the oldest,
+// except that those in doubt go last. If one of them took the detach, a later attachment that had
+// really ended could stay, with no gap, and its client be named for work done after they'd left.
+fn Attachments.next_to_end(self, pair: Pair) -> Size? {
+  open = try @open.get(pair)
+  for place, position in open {
+    if not is_in_doubt(@all[position].link) { return place }
+  }
+
+  if open.is_empty() { none } else { 0 }
+}
+
+// It may be an earlier terminal's or an earlier client's. Either gives later work a gap.
+fn is_in_doubt(link: Link) -> Bool { link.gap == :terminal_reused or link.upstream.size > 1 }
 
 // A detach may be logged just after its client's end, and then it's that of the id's last holder.
 fn detaching_clients(held: Holders, name: Name, at: Moment) -> List<LinkId> {
@@ -195,37 +221,37 @@ fn detaching_clients(held: Holders, name: Name, at: Moment) -> List<LinkId> {
   if held.last_begun(name, at) is some(last) { [last] } else { [] }
 }
 
-// This ends the last attachment from the same client id, if its own end was never logged.
-fn Attachments.add(edit self, take new: Attachment) {
-  proved require new.link.end is not none or new.link.gap != :start_not_logged
-
-  claim @all.size == (old @all).size + 1 and @all[@all.size - 1] == old new
-  claim every position, before in old @all {
-    @all[position].terminal == before.terminal
-      and @all[position].link
-        == holders.ended_if(
-          before.terminal == (old new).terminal and before.link.session == (old new).link.session,
-          before.link,
-          Ending { at: (old new).link.start, source: (old new).link.source, is_logged: false },
-        )
+// Ends the attachments that earlier holders of the client's id left open.
+fn Attachments.end_leftovers(edit self, held: Holders, pair: Pair, client: LinkId, ending: Ending) {
+  while @open.get(pair) is some(open)
+      and open.first() is some(oldest)
+      and is_left_over(held, @all[oldest].link, held.links[client]) {
+    @end(pair, 0, ending)
   }
+}
 
-  key = (new.terminal, copy new.link.session)
-  if @latest.get(key) is some(last) and @all[last].link.end is none {
-    @all[last].link.end = Ending { at: new.link.start, source: new.link.source, is_logged: false }
-  }
+// If neither the client's start nor the end of whoever attached was seen, they may be one session.
+fn is_left_over(held: Holders, link: Link, client: Link) -> Bool {
+  link.start < client.start
+    and (client.gap != :start_not_logged or end_of_client(held, link) is not none)
+}
 
-  @latest[key] = @all.size
-  @all.push(new)
+fn Attachments.end(edit self, pair: Pair, place: Size, ending: Ending) {
+  position = @open[pair].remove(place)
+  @all[position].link.end = ending
 }
 
 // A client that hangs up often logs no detach.
 fn end_with_client(edit link: Link, held: Holders) {
-  client = link.upstream.max() else return
-  client_end = held.links[client].end else return
-
-  // What seems to take an unknown holder's id may be that same holder, as a terminal in use is.
-  if held.links[client].kind is :unknown_session and not client_end.is_logged { return }
+  client_end = end_of_client(held, link) else return
   if link.end is some(end) and (end.is_logged or end.at <= client_end.at) { return }
   link.end = Ending { ..client_end, is_logged: false }
+}
+
+fn end_of_client(held: Holders, link: Link) -> Ending? {
+  client = held.links[try link.upstream.max()]
+  end = try client.end
+
+  // What seems to take an unknown holder's id may be that same holder, as a terminal in use is.
+  if client.kind is :unknown_session and not end.is_logged { none } else { end }
 }

@@ -250,3 +250,20 @@ test "a client from before the logs stays attached when its id turns out to be a
   expect authors_of(log) == [answer]
   expect authors_of("{log}\n8 db detach session=own terminal=t") == ["Ann"]
 }
+
+test "an attach that may be an earlier holder's doesn't take the detach of a later one" {
+  (tie, gap) = each(
+    ("5 db end session=b\n5 db console session=b account=bob", "upstream_ended"),
+    ("5 db end session=t\n5 db terminal session=t", "terminal_reused"),
+  )
+  log = """
+    2 db terminal session=t
+    5 db attach session=b terminal=t
+    {tie}
+    6 db attach session=b terminal=t
+    7 db detach session=b terminal=t
+    9 $act
+    """
+  expect authors_of(log) == ["Bob ({gap})"]
+  expect authors_of("{log}\n8 db detach session=b terminal=t") == ["(unattended)"]
+}

@@ -110,7 +110,8 @@ test "however terminals are nested, there's a gap just if one of them leads to n
     log.push("4 db action session={terminal} account=admin command=x")
   }
 
-  live = made.filter(pair => not detached.has(pair))
+  // Each pair detaches at most once.
+  live = made.filter(pair => made.count(other => other == pair) > 1 or not detached.has(pair))
   for terminal, answer in authors_in(log.join("\n")) {
     behind = clients_behind(terminal, live)
     terminals = behind.keys().filter(session => session < 6)

@@ -33,7 +33,13 @@ pub type World {
   pub readonly lone_attaches: Set<Size> = Set(),  // the lines of those with no logged detach
 }
 
-pub fn World.after(seed: u64, steps: Int, steps_per_minute: Int, is_tidy: Bool = true, habits: Habits = Habits {}) -> World {
+pub fn World.after(
+  seed: u64,
+  steps: Int,
+  steps_per_minute: Int,
+  is_tidy: Bool = true,
+  habits: Habits = Habits {},
+) -> World {
   var world = World { rng: random.new(seed), steps_per_minute, is_tidy, habits }
   for _ in 0..steps { world.step() }
 
@@ -44,7 +50,12 @@ pub fn World.after(seed: u64, steps: Int, steps_per_minute: Int, is_tidy: Bool =
 
 // The logs just stop, with whatever is running left open. After each busy minute comes a quiet one,
 // in which nothing changes and each terminal runs a command.
-pub fn World.in_bursts(seed: u64, bursts: Int, steps_per_minute: Int, habits: Habits = Habits {}) -> World {
+pub fn World.in_bursts(
+  seed: u64,
+  bursts: Int,
+  steps_per_minute: Int,
+  habits: Habits = Habits {},
+) -> World {
   var world = World { rng: random.new(seed), steps_per_minute, is_tidy: false, habits }
   for _ in 0..bursts {
     for _ in 0..steps_per_minute - 1 { world.step() }
