@@ -932,3 +932,46 @@ test "each attach makes an attachment of its own, and a detach ends the oldest" 
       == ["a:3, a:5 a:8, a:6 a:10", "a:3, a:6 a:10", "a:3"]
   })
 }
+
+test "a job's late detach doesn't remove the next holder of its id" with scenarios {
+  log = """
+    {alices_terminal}
+    22:03:00Z core scheduled session=7 job=check
+    22:03:00Z core attach session=7 terminal=t
+    22:05:00Z core end session=7
+    22:05:00Z core console session=7 account=bob
+    22:05:00Z core attach session=7 terminal=t
+    22:05:00Z core detach session=7 terminal=t
+    22:09:00Z core action session=t account=admin command=reboot
+    """
+  with_example(() => {
+    result = run_on([log])
+    expect result.exit_code == 1
+    expect verdicts(result) == ["unknown_author: Alice Ng, Bob Ruiz (upstream_ended)"]
+    expect attachments_in(result.stdout) == ["a:3", "a:8 (upstream_ended)"]
+  })
+}
+
+test "a late detach from a terminal doesn't remove its client from the next with that id"
+    with scenarios {
+  log = """
+    22:01:00Z core console session=a account=alice
+    22:03:00Z core console session=b account=bob
+    22:03:00Z core terminal session=t
+    22:03:00Z core attach session=b terminal=t
+    22:05:00Z core end session=t
+    22:05:00Z core terminal session=t
+    22:05:00Z core attach session=b terminal=t
+    22:05:00Z core detach session=b terminal=t
+    22:06:00Z core attach session=a terminal=t
+    22:09:00Z core action session=t account=admin command=reboot
+    """
+  with_example(() => {
+    result = run_on([log])
+    expect result.exit_code == 1
+    expect verdicts(result) == ["unknown_author: Bob Ruiz, Alice Ng (maybe_detached)"]
+    expect attachments_in(result.stdout) == ["a:7 (maybe_detached)", "a:9"]
+    expect run_on([log], flags: "").stdout
+      .contains("Gap: a detach at the same time may have ended it")
+  })
+}
