@@ -20,7 +20,9 @@ fn hides_nobody(answer: Answer, drivers: Set<Text>) -> Bool {
   answer.has_gap or (answer.candidates.has_all(named(drivers)) and not drivers.has(stranger))
 }
 
-fn each_habit() -> Habits { Habits { attaches_twice: each(false, true) } }
+fn each_habit() -> Habits {
+  Habits { attaches_twice: each(false, true), detaches_late: each(false, true) }
+}
 
 test "with whole logs and exact times, the candidates are just those who could have acted" (
   seed: u64,

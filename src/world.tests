@@ -18,6 +18,7 @@ pub const nobody = "nobody"
 // What a world does besides the usual.
 pub data Habits {
   attaches_twice: Bool = false,  // A client may open a terminal that it already has open.
+  detaches_late: Bool = false,  // A detach that an end causes is logged at the close of its minute.
 }
 
 pub type World {
@@ -27,6 +28,7 @@ pub type World {
   habits: Habits,
   step_count: Int = 0,
   shells: List<Shell> = [],
+  late_line_count: Size = 0,  // how many lines at the log's end are such detaches
   pub readonly log: List<Text> = [],
   pub readonly drivers: List<Set<Text>> = [],     // for each action, who could have run it
   attach_lines: Map<(Size, Size), Size> = Map(),  // by client and terminal
@@ -109,7 +111,9 @@ fn World.open_where(self, is_wanted: fn(Shell) -> Bool) -> List<Size> {
 }
 
 fn World.write(edit self, host: Size, record: Str) {
-  @log.push("{@step_count / @steps_per_minute} {hosts[host]} {record}")
+  minute = "{@step_count / @steps_per_minute}"
+  if @log.last() is some(last) and last.cut(' ').0 != minute { @late_line_count = 0 }
+  @log.insert(@log.size - @late_line_count, "{minute} {hosts[host]} {record}")
 }
 
 // Ids and ports are reused as soon as they're free.
@@ -203,11 +207,13 @@ fn World.close(edit self, index: Size, hangs_up: Bool) {
 }
 
 fn World.shut(edit self, index: Size, logs_detaches: Bool) {
+  line_count = @log.size
   for client in @clients_of(index) { @set_attached(client, index, false, logs_detaches) }
   for other in 0..@shells.size {
     while @clients_of(other).has(index) { @set_attached(index, other, false, logs_detaches) }
   }
 
+  if @habits.detaches_late { @late_line_count += @log.size - line_count }
   @shells[index].is_open = false
 }
 
