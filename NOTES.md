@@ -1,7 +1,7 @@
 # Notes
 
 ## Open questions about the spec
-- Should a detach end the oldest attachment even if that one is in doubt? One that was made just as its session's or its terminal's id changed hands may be the earlier holder's. If the session then attaches and detaches again, ending the oldest would leave the second attachment with no gap, and work could be approved as theirs after they'd left, against rule 2. For now those in doubt are ended last, so the session stays a candidate and the author is unknown.
+- Should a detach end the oldest attachment even if that one is in doubt? One that was made just as its session's or its terminal's id changed hands may be the earlier holder's, and one with `maybe_detached` may be over. If the session then attaches and detaches again, ending the oldest would leave the second attachment with no gap, and work could be approved as theirs after they'd left, against rule 2. For now those in doubt are ended last, so the session stays a candidate and the author is unknown.
 
 ## Rules that must always hold
 1. Nobody is named for an action just because they were signed in. A chain of logged links has to lead from the action to them.
@@ -36,7 +36,8 @@
 - If an id changes hands at one timestamp, and its starts and ends aren't in one unbroken run of lines, an end may be paired with the wrong start. Where that leaves a holder with no end, the id counts as held by someone unknown from then on.
 - Each attach makes an attachment of its own. A detach ends only the oldest that its session has open to that terminal, though any that are in doubt go last, and the session's end ends them all.
 - If neither an attached client's start nor its end was logged, and its id turns out to be a terminal's, the two may be one session. So each detach by that terminal ends only one of that client's attachments.
-- A detach ends only an attachment that its own client made. If the client's id changes hands at that very timestamp, it's taken as the earlier holder's. With no attach, it makes its client a candidate since their last detach, and the author unknown. A detach that's logged after its client's end is that of the id's last holder, and one after its terminal's end is from the last terminal with that id.
+- A detach ends only an attachment that its own client made. With no attach, it makes its client a candidate since their last detach, and the author unknown. A detach that's logged after its client's end is that of the id's last holder, and one after its terminal's end is from the last terminal with that id.
+- If the session's or the terminal's id changes hands at a detach's timestamp, and the earlier one still had such an attachment open, the detach ends that one and no other. The new attachment stays, but never makes anyone the author of later work. For a session's id it keeps the gap that it had, and for a terminal's it gets `maybe_detached`, in place of any other. An attach that's written after the detach, in the same file, is left alone.
 - If a terminal's id changes hands at an attach's own timestamp, its client is only a candidate for the new terminal's work, unless the attach is written after that terminal's start, in the same run of lines.
 - A terminal whose start isn't in the logs gives candidates but never an author, since someone may have been attached all along. It gives none before its first logged attach.
 - Servers may share an address, at once or in turn. A port is its server's own, so a server's records end only the connections that it opened, and a disconnect with no connect there reaches back to that server's last connection on the port.

@@ -87,6 +87,9 @@ fn Attachments.add_record(
 
   (:attach(client, id) | :detach(client, id)) = record.event else return
   terminals = terminals_of(held, record, id)
+
+  // If the id changes hands just then, the detach is the earlier terminal's if it can be.
+  var is_taken = false
   for index, terminal in terminals {
     invariant are_attachments(held.links, history, @all) and are_up_to(@all, record.at)
     invariant keeps_heeding(held.links, record.at, old @all, @all)
@@ -97,8 +100,10 @@ fn Attachments.add_record(
     prove is_ready(held.links, record, before, Attachment { terminal, link })
     if record.event is :attach(..) {
       @attach(held, record, Attachment { terminal, link })
+    } else if is_taken {
+      @mark_maybe_detached((terminal, client), from: 0)
     } else {
-      @detach(held, record, Attachment { terminal, link })
+      is_taken = @detach(held, record, Attachment { terminal, link })
     }
 
     proof step_keeps_all(held.links, history, record, before, @all)
@@ -156,8 +161,9 @@ fn may_be_for_earlier_terminal(held: Holders, attach: Record, id: LinkId) -> Boo
 }
 
 // A detach with no attach still shows that someone was there, perhaps all along. `new` is added to
-// stand for them, unless the detach ends an attachment that its own client made.
-fn Attachments.detach(edit self, held: Holders, record: Record, take new: Attachment) {
+// stand for them, unless the detach ends an attachment that its own client made. Returns
+// whether one was open from before the detach's time.
+fn Attachments.detach(edit self, held: Holders, record: Record, take new: Attachment) -> Bool {
   proved require is_ready(held.links, record, @all, new) and record.event is :detach(..)
 
   claim is_step(held.links, record, old @all, @all)
@@ -171,11 +177,18 @@ fn Attachments.detach(edit self, held: Holders, record: Record, take new: Attach
   passed_on = Ending { at: since, source: record.source, is_logged: false }
   if clients.first() is some(client) { @end_leftovers(held, pair, client, passed_on) }
 
+  oldest = @oldest(pair)
+  was_attached = oldest is some(position) and @all[position].link.start < record.at
+  if not was_attached and oldest is some(position) and @all[position].link.gap == :terminal_reused {
+    @mark_maybe_detached(pair, from: 1)
+  }
+
   last_detach = @last_detaches.get(pair) else since
   @last_detaches[pair] = record.at
   if @next_to_end(pair) is some(place) {
     if since <= @all[@open[pair][place]].link.start {
-      return @end(pair, place, Ending.logged(record))
+      @end(pair, place, Ending.logged(record))
+      return was_attached
     }
 
     // It's from before this client is known to have had the id, so it may not be its own.
@@ -187,6 +200,15 @@ fn Attachments.detach(edit self, held: Holders, record: Record, take new: Attach
   new.link.upstream = clients
   new.link.gap = :start_not_logged
   @all.push(new)
+  was_attached
+}
+
+fn Attachments.oldest(self, pair: Pair) -> Size? { (try @open.get(pair)).first() }
+
+// The pair's open attachments stay, from that place on, but a detach may have been meant for them.
+fn Attachments.mark_maybe_detached(edit self, pair: Pair, from: Size) {
+  open = @open.get(pair) else return
+  for place in from..open.size { @all[open[place]].link.gap = :maybe_detached }
 }
 
 // The place, among the pair's open attachments, of the one that a detach ends. That's the oldest,
@@ -201,8 +223,10 @@ fn Attachments.next_to_end(self, pair: Pair) -> Size? {
   if open.is_empty() { none } else { 0 }
 }
 
-// It may be an earlier terminal's or an earlier client's. Either gives later work a gap.
-fn is_in_doubt(link: Link) -> Bool { link.gap == :terminal_reused or link.upstream.size > 1 }
+// It may have ended, or be an earlier terminal's or client's. Each gives later work a gap.
+fn is_in_doubt(link: Link) -> Bool {
+  link.gap is some(:maybe_detached | :terminal_reused) or link.upstream.size > 1
+}
 
 // A detach may be logged just after its client's end, and then it's that of the id's last holder.
 fn detaching_clients(held: Holders, name: Name, at: Moment) -> List<LinkId> {
@@ -223,8 +247,7 @@ fn detaching_clients(held: Holders, name: Name, at: Moment) -> List<LinkId> {
 
 // Ends the attachments that earlier holders of the client's id left open.
 fn Attachments.end_leftovers(edit self, held: Holders, pair: Pair, client: LinkId, ending: Ending) {
-  while @open.get(pair) is some(open)
-      and open.first() is some(oldest)
+  while @oldest(pair) is some(oldest)
       and is_left_over(held, @all[oldest].link, held.links[client]) {
     @end(pair, 0, ending)
   }

@@ -267,3 +267,32 @@ test "an attach that may be an earlier holder's doesn't take the detach of a lat
   expect authors_of(log) == ["Bob ({gap})"]
   expect authors_of("{log}\n8 db detach session=b terminal=t") == ["(unattended)"]
 }
+
+test "a detach as a terminal's id changes hands is the old terminal's if it had one to end" {
+  (attach, detach) = ("5 db attach session=b terminal=t", "5 db detach session=b terminal=t")
+  earlier = "3 db attach session=b terminal=t"
+  tie = "5 db end session=t\n5 db terminal session=t"
+  (lines, answer) = each(
+    ([earlier, tie, attach, detach].join("\n"), "Bob (maybe_detached)"),
+    ([earlier, attach, tie, detach].join("\n"), "Bob (maybe_detached)"),
+    ([attach, tie, attach, detach].join("\n"), "Bob (maybe_detached)"),
+    ([earlier, tie, attach, detach, detach].join("\n"), "(unattended)"),
+    ([earlier, detach, tie, attach].join("\n"), "Bob"),
+    ([attach, detach, tie].join("\n"), "(unattended)"),
+    ([tie, attach, detach].join("\n"), "(unattended)"),
+    ([tie, attach, attach, detach].join("\n"), "Bob"),
+  )
+  expect authors_of("2 db terminal session=t\n{lines}\n9 $act") == [answer]
+}
+
+test "a detach that the old terminal takes isn't also one with no attach at the new" {
+  log = """
+    {ann_in_t}
+    5 db detach session=a terminal=t
+    5 db end session=t
+    5 db terminal session=t
+    5 db attach session=b terminal=t
+    5 $act
+    """
+  expect authors_of(log) == ["Ann Bob"]
+}

@@ -12,6 +12,7 @@ pub table Gap        | explanation: Str {
   upstream_ended     | "what it was opened from had already ended"
   unattended         | "nobody was attached to the terminal"
   terminal_reused    | "it may have joined the terminal that had the id just before"
+  maybe_detached     | "a detach at the same time may have ended it"
   start_not_logged   | "its start isn't in the logs"
   circular           | "a branch only leads back to itself"
 }

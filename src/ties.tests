@@ -60,10 +60,10 @@ fn Story.make(edit self, move: Move) {
 }
 
 // Each ends with an action in the terminal, in a minute of its own.
-fn for_each_story(move_count: Int, check: fn(Story)) {
+fn stories(move_count: Int) -> List<Story> {
   timing = each(Timing.all)
   opening: List<Move> = each([], [:attach, :wait], [:attach, :attach, :wait])
-  for number in 0..Move.all.size.pow(move_count) {
+  List.filled_by(Move.all.size.pow(move_count), number => {
     var story = Story { timing }
     for move in opening { story.make(move) }
     for place in 0..move_count {
@@ -72,23 +72,19 @@ fn for_each_story(move_count: Int, check: fn(Story)) {
 
     story.make(:wait)
     story.write("action session=t account=admin command=x")
-    check(story)
-  }
+    story
+  })
 }
 
 // Whoever is attached is a candidate, and nobody else is named unless there's a gap.
-fn Story.check(self, files: [Str]) {
+fn Story.is_told_by(self, files: [Str]) -> Bool {
   answer = authors_in_files(files)[0]
-  is_right = if answer.has('(') {
-    @attachment_count == 0 or answer.contains(@client)
-  } else {
-    @attachment_count > 0 and answer == @client
-  }
-
-  if not is_right { panic("got {answer} from {files}") }
+  if answer.has('(') { return @attachment_count == 0 or answer.contains(@client) }
+  @attachment_count > 0 and answer == @client
 }
 
 test "however ids change hands around a detach, nobody is dropped or wrongly named" {
   set_time_limit(120s)
-  for_each_story(5, story => story.check([story.log.join("\n")]))
+  expect stories(move_count: 5).first_where(story => not story.is_told_by([story.log.join("\n")]))
+    is none
 }
