@@ -975,3 +975,30 @@ test "a late detach from a terminal doesn't remove its client from the next with
       .contains("Gap: a detach at the same time may have ended it")
   })
 }
+
+test "a stray line that reverses a rotated log neither drops a client nor keeps one"
+    with scenarios {
+  older = """
+    {alices_terminal}
+    22:03:00Z core console session=b account=bob
+    22:03:00Z core attach session=b terminal=t
+    22:04:00Z core terminal session=u
+    22:05:00Z core detach session=b terminal=t
+    22:05:00Z core attach session=a terminal=u
+    """
+  newer = """
+    22:05:00Z core attach session=b terminal=t
+    22:05:00Z core detach session=a terminal=u
+    22:09:00Z core action session=t account=admin command=reboot
+    22:10:00Z core action session=u account=admin command=sync
+    21:00:00Z gate boot
+    """
+  with_example(() => {
+    result = run_on([older, newer])
+    expect result.exit_code == 1
+    expect verdicts(result)
+      == ["several_candidates: Alice Ng, Bob Ruiz", "unknown_author: Alice Ng (maybe_detached)"]
+    expect result.stdout.lines().map(line => attachments_in(line).join(", "))
+      == ["a:3, b:1", "a:8 (maybe_detached)"]
+  })
+}
