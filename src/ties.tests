@@ -85,6 +85,29 @@ fn Story.is_told_by(self, files: [Str]) -> Bool {
 
 test "however ids change hands around a detach, nobody is dropped or wrongly named" {
   set_time_limit(120s)
-  expect stories(move_count: 5).first_where(story => not story.is_told_by([story.log.join("\n")]))
-    is none
+  wrong = stories(move_count: 5).first_where(story => not story.is_told_by([story.log.join("\n")]))
+  expect (wrong?.log else []) == []
+}
+
+// The log of attaches and detaches is rotated at each line in turn. A stray line in either piece
+// makes it seem the older.
+fn Story.is_told_by_any_rotation(self) -> Bool {
+  lines = @log.filter(line => line.contains(" terminal=t"))
+  others = @log.filter(line => not lines.has(line)).join("\n")
+  for cut in 1..lines.size {
+    // A line that both pieces have counts once, and README.md says so.
+    if lines[..cut].any(line => lines[cut..].has(line)) { continue }
+
+    (older, newer) = (lines[..cut].join("\n"), lines[cut..].join("\n"))
+    if not @is_told_by([others, "{older}\n0 gate boot", newer]) { return false }
+    if not @is_told_by([others, older, "{newer}\n0 gate boot"]) { return false }
+  }
+
+  true
+}
+
+test "whichever piece of a rotated log is taken first, nobody is dropped or wrongly named" {
+  set_time_limit(120s)
+  wrong = stories(move_count: 5).first_where(story => not story.is_told_by_any_rotation())
+  expect (wrong?.log else []) == []
 }
