@@ -31,6 +31,7 @@
 - Apart from pairing starts with ends, the order within a timestamp never rules a link out. So an action that's written just before an attach or a sign-in still goes to that person, and a session that's written just before its host's boot outlives it, since a job may be logged ahead of the boot that started it.
 - A link is live at both its start and its end. So when a terminal, an id or a port changes hands at the action's own timestamp, both holders are candidates.
 - Records with equal times are paired in the order of their files, and then of their lines. Files go by their earliest record, then by their latest, and then by the command line.
+- If a session's attach and detach for a terminal have one timestamp and are in different files, a session that was attached before still is, in either order. If the detach is taken first and has nothing to end, or only an attachment that's in doubt, the new attachment has the gap `maybe_detached`.
 - A link with no logged end lasts until its id or port is used again or its host boots. An attachment also ends with its client, though if that's someone unknown, only with their logged end.
 - An end with no start means that someone unknown held that id or port since its last holder. So does an action, a switch, a connection or an attach that uses an id after its end. One that uses an id before its first start makes someone unknown a holder at that start's timestamp, unless the host booted in between.
 - If an id changes hands at one timestamp, and its starts and ends aren't in one unbroken run of lines, an end may be paired with the wrong start. Where that leaves a holder with no end, the id counts as held by someone unknown from then on.

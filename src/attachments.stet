@@ -23,6 +23,8 @@ type Attachments {
   all: List<Attachment> = [],
   open: Map<Pair, Deque<Size>> = Map(),  // the positions of those with no end, oldest first
   last_detaches: Map<Pair, Moment> = Map(),
+  // for each time, the files with a detach that may have had nothing to end
+  spare_detaches: Map<(Pair, Moment), Set<Text>> = Map(),
 }
 
 // At that terminal, an attachment stands for the record, and none outlives it.
@@ -102,6 +104,7 @@ fn Attachments.add_record(
       @attach(held, record, Attachment { terminal, link })
     } else if is_taken {
       @mark_maybe_detached((terminal, client), from: 0)
+      @note_spare((terminal, client), record)
     } else {
       is_taken = @detach(held, record, Attachment { terminal, link })
     }
@@ -130,14 +133,16 @@ fn Attachments.attach(edit self, held: Holders, record: Record, take new: Attach
   claim is_step(held.links, record, old @all, @all)
   claim heeds(held.links, @all, record, (old new).terminal)
 
+  pair = new.pair()
   new.link.upstream = held.live_at(:session(record.host, new.link.session), record.at)
-  if new.link.upstream.is_empty() {
+  if @may_precede_spare(pair, record) {
+    new.link.gap = :maybe_detached
+  } else if new.link.upstream.is_empty() {
     new.link.gap = :no_parent
   } else if may_be_for_earlier_terminal(held, record, new.terminal) {
     new.link.gap = :terminal_reused
   }
 
-  pair = new.pair()
   if new.link.upstream.first() is some(client) {
     @end_leftovers(held, pair, client, Ending {
       at: record.at,
@@ -186,7 +191,9 @@ fn Attachments.detach(edit self, held: Holders, record: Record, take new: Attach
   last_detach = @last_detaches.get(pair) else since
   @last_detaches[pair] = record.at
   if @next_to_end(pair) is some(place) {
-    if since <= @all[@open[pair][place]].link.start {
+    next = @all[@open[pair][place]].link
+    if since <= next.start {
+      if is_in_doubt(next) { @note_spare(pair, record) }
       @end(pair, place, Ending.logged(record))
       return was_attached
     }
@@ -200,7 +207,18 @@ fn Attachments.detach(edit self, held: Holders, record: Record, take new: Attach
   new.link.upstream = clients
   new.link.gap = :start_not_logged
   @all.push(new)
+  @note_spare(pair, record)
   was_attached
+}
+
+fn Attachments.note_spare(edit self, pair: Pair, detach: Record) {
+  @spare_detaches.get_or_insert((pair, detach.at), Set()).add(detach.source.file)
+}
+
+// Which of two files came first is a guess, so a detach that was taken first may be this attach's.
+fn Attachments.may_precede_spare(self, pair: Pair, attach: Record) -> Bool {
+  @spare_detaches.get((pair, attach.at)) is some(files)
+    and files.any(file => file != attach.source.file)
 }
 
 fn Attachments.oldest(self, pair: Pair) -> Size? { (try @open.get(pair)).first() }
