@@ -144,11 +144,7 @@ fn Attachments.attach(edit self, held: Holders, record: Record, take new: Attach
   }
 
   if new.link.upstream.first() is some(client) {
-    @end_leftovers(held, pair, client, Ending {
-      at: record.at,
-      source: record.source,
-      is_logged: false,
-    })
+    @end_leftovers(held, pair, client, Ending.unlogged(record.at, record))
   }
 
   @open.get_or_insert(pair, Deque()).push_back(@all.size)
@@ -166,8 +162,8 @@ fn may_be_for_earlier_terminal(held: Holders, attach: Record, id: LinkId) -> Boo
 }
 
 // A detach with no attach still shows that someone was there, perhaps all along. `new` is added to
-// stand for them, unless the detach ends an attachment that its own client made. Returns
-// whether one was open from before the detach's time.
+// stand for them, unless the detach ends an attachment that its own client made. Returns whether
+// one was open from before the detach's time.
 fn Attachments.detach(edit self, held: Holders, record: Record, take new: Attachment) -> Bool {
   proved require is_ready(held.links, record, @all, new) and record.event is :detach(..)
 
@@ -177,38 +173,41 @@ fn Attachments.detach(edit self, held: Holders, record: Record, take new: Attach
   pair = new.pair()
   clients = detaching_clients(held, :session(record.host, new.link.session), record.at)
   var since = held.links[new.terminal].start
-  if clients.first() is some(client) { since = max(since, held.links[client].start) }
+  if clients.first() is some(client) {
+    since = max(since, held.links[client].start)
+    @end_leftovers(held, pair, client, Ending.unlogged(since, record))
+  }
 
-  passed_on = Ending { at: since, source: record.source, is_logged: false }
-  if clients.first() is some(client) { @end_leftovers(held, pair, client, passed_on) }
+  was_attached = @oldest(pair) is some(oldest) and @all[oldest].link.start < record.at
+  if not @end_next(pair, record, since) {
+    new.link.start = max(since, @last_detaches.get(pair) else since)
+    new.link.end = Ending.logged(record)
+    new.link.upstream = clients
+    new.link.gap = :start_not_logged
+    @all.push(new)
+    @note_spare(pair, record)
+  }
 
-  oldest = @oldest(pair)
-  was_attached = oldest is some(position) and @all[position].link.start < record.at
-  if not was_attached and oldest is some(position) and @all[position].link.gap == :terminal_reused {
+  @last_detaches[pair] = record.at
+  was_attached
+}
+
+// Ends one of the pair's attachments, if any is open. Returns whether it's known to be the
+// detaching client's own, as it is if it's no older than `since`.
+fn Attachments.end_next(edit self, pair: Pair, detach: Record, since: Moment) -> Bool {
+  oldest = @all[@oldest(pair) else return false].link
+
+  // That attach may have been to the earlier terminal, and if so the detach is from there too.
+  if oldest.start == detach.at and oldest.gap == :terminal_reused {
     @mark_maybe_detached(pair, from: 1)
   }
 
-  last_detach = @last_detaches.get(pair) else since
-  @last_detaches[pair] = record.at
-  if @next_to_end(pair) is some(place) {
-    next = @all[@open[pair][place]].link
-    if since <= next.start {
-      if is_in_doubt(next) { @note_spare(pair, record) }
-      @end(pair, place, Ending.logged(record))
-      return was_attached
-    }
-
-    // It's from before this client is known to have had the id, so it may not be its own.
-    @end(pair, place, passed_on)
-  }
-
-  new.link.start = max(since, last_detach)
-  new.link.end = Ending.logged(record)
-  new.link.upstream = clients
-  new.link.gap = :start_not_logged
-  @all.push(new)
-  @note_spare(pair, record)
-  was_attached
+  place = @next_to_end(pair)
+  next = @all[@open[pair][place]].link
+  is_own = since <= next.start
+  if is_in_doubt(next) { @note_spare(pair, detach) }
+  @end(pair, place, if is_own { Ending.logged(detach) } else { Ending.unlogged(since, detach) })
+  is_own
 }
 
 fn Attachments.note_spare(edit self, pair: Pair, detach: Record) {
@@ -232,13 +231,12 @@ fn Attachments.mark_maybe_detached(edit self, pair: Pair, from: Size) {
 // The place, among the pair's open attachments, of the one that a detach ends. That's the oldest,
 // except that those in doubt go last. If one of them took the detach, a later attachment that had
 // really ended could stay, with no gap, and its client be named for work done after they'd left.
-fn Attachments.next_to_end(self, pair: Pair) -> Size? {
-  open = try @open.get(pair)
-  for place, position in open {
+fn Attachments.next_to_end(self, pair: Pair) -> Size {
+  for place, position in @open[pair] {
     if not is_in_doubt(@all[position].link) { return place }
   }
 
-  if open.is_empty() { none } else { 0 }
+  0
 }
 
 // It may have ended, or be an earlier terminal's or client's. Each gives later work a gap.

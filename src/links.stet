@@ -35,6 +35,10 @@ pub fn Ending.logged(record: Record) -> Ending {
   Ending { at: record.at, source: record.source, is_logged: true }
 }
 
+pub fn Ending.unlogged(at: Moment, record: Record) -> Ending {
+  Ending { at, source: record.source, is_logged: false }
+}
+
 // What only one link holds at a time, and another may take afterward.
 pub type Name = session(host: Text, id: Text) | port(host: Text, Route)
 
