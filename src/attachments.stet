@@ -3,11 +3,14 @@
 part lemmas/attachments
 
 import ./attachment_terms {
-  can_end, is_about, is_at_terminal, is_attachment, is_client_gone, is_made_by, outlasts_its_attach,
-  outlives, stands_for,
+  Stay, attach_count, begins_in, detach_count, holds_through, is_about, is_at_terminal,
+  is_attach_in, is_attachment, is_client_gone, is_detach_at, is_detach_in, is_detached_in,
+  is_made_by, may_be_taken, outlives, stands_for, takes_detach,
 }
 import ./holders { Holders }
-import ./link_terms { are_holders, held_at, is_up_to, name_of }
+import ./link_terms {
+  are_holders, ends_after_start, held_at, is_assumed, is_up_to, name_of, take_turns,
+}
 import ./links { Ending, Link, LinkId, Name }
 import ./log_terms { is_in_order }
 import ./records { Record }
@@ -26,12 +29,43 @@ type Attachments {
   // for each time, the files with a detach that may have had nothing to end
   spare_detaches: Map<(Pair, Moment), Set<Text>> = Map(),
 }
+  claim lists_open(@open, @all)
 
-// At that terminal, an attachment stands for the record, and none outlives it.
+// At that terminal, an attachment stands for the record. One outlives a detach only if that ends
+// another.
 pub spec fn heeds(all: [Link], found: [Attachment], record: Record, terminal: LinkId) -> Bool {
-  (any each in found {
+  (may_be_taken(all, record, terminal) or any each in found {
     each.terminal == terminal and stands_for(all, record, each.link)
-  }) and every each in found { each.terminal != terminal or not outlives(each.link, record) }
+  })
+    and ((any each in found {
+      each.terminal == terminal and takes_detach(all, record, each.link)
+    })
+      or every each in found {
+        each.terminal != terminal or not outlives(all, each.link, record)
+      })
+}
+
+pub spec fn begun_count(found: [Attachment], terminal: LinkId, stay: Stay) -> Int {
+  found.count(each => each.terminal == terminal and begins_in(stay, each.link))
+}
+
+pub spec fn detached_count(found: [Attachment], terminal: LinkId, stay: Stay) -> Int {
+  found.count(each => each.terminal == terminal and is_detached_in(stay, each.link))
+}
+
+// Each attach begins one attachment at a terminal that has the id, and each detach ends at most
+// one.
+pub spec fn agree_in_number(all: [Link], history: [Record], found: [Attachment]) -> Bool {
+  every terminal in 0..all.size {
+    every stay: Stay {
+      detached_count(found, terminal, stay) <= detach_count(history, stay)
+        and begun_count(found, terminal, stay) <= attach_count(history, stay)
+        and if all[terminal].kind is :terminal
+            and holds_through(all, terminal, stay.terminal, stay) {
+              begun_count(found, terminal, stay) == attach_count(history, stay)
+            }
+    }
+  }
 }
 
 pub spec fn heeds_everywhere(all: [Link], found: [Attachment], record: Record) -> Bool {
@@ -45,13 +79,20 @@ pub fn find(held: Holders, history: [Record]) -> List<Attachment> {
 
   claim are_attachments(held.links, history, result)
   claim every record in history { heeds_everywhere(held.links, result, record) }
+  claim agree_in_number(held.links, history, result)
 
   var found = Attachments {}
   for index, record in history {
     // The records come in order of time, so a later one never undoes what an earlier one did.
     invariant every done in history[..index] { heeds_everywhere(held.links, found.all, done) }
+    invariant agree_in_number(held.links, history[..index], found.all)
+    invariant are_logged(held.links, history, found.spare_detaches)
+    invariant every next in history[index..] { are_by(found.last_detaches, next.at) }
 
+    spec before = found.all
     found.add_record(held, record, proof_only(history))
+    proof one_more_agrees(held.links, history[..index], record, before, found.all)
+    prove identical(history[..index + 1], history[..index] + [record])
   }
 
   var all = take found.all
@@ -82,10 +123,16 @@ fn Attachments.add_record(
 ) {
   proved require history.has(record)
   proved require are_attachments(held.links, history, @all) and are_up_to(@all, record.at)
+  proved require are_logged(held.links, history, @spare_detaches)
+    and are_by(@last_detaches, record.at)
 
   claim are_attachments(held.links, history, @all) and are_up_to(@all, record.at)
   claim keeps_heeding(held.links, record.at, old @all, @all)
   claim heeds_everywhere(held.links, @all, record)
+  claim are_logged(held.links, history, @spare_detaches) and are_by(@last_detaches, record.at)
+  claim every terminal: LinkId {
+    counts_record(record, is_at_terminal(held.links, record, terminal), terminal, old @all, @all)
+  }
 
   (:attach(client, id) | :detach(client, id)) = record.event else return
   terminals = terminals_of(held, record, id)
@@ -96,19 +143,35 @@ fn Attachments.add_record(
     invariant are_attachments(held.links, history, @all) and are_up_to(@all, record.at)
     invariant keeps_heeding(held.links, record.at, old @all, @all)
     invariant every done in terminals[..index] { heeds(held.links, @all, record, done) }
+    invariant are_logged(held.links, history, @spare_detaches) and are_by(@last_detaches, record.at)
+    invariant every other: LinkId {
+      counts_record(record, terminals[..index].has(other), other, old @all, @all)
+    }
+
+    invariant if is_taken { index > 0 and record.event is :detach(..) }
 
     spec before = @all
     link = Link.new(record, client, :attachment(id))
     prove is_ready(held.links, record, before, Attachment { terminal, link })
     if record.event is :attach(..) {
       @attach(held, record, Attachment { terminal, link })
+      prove is_explained(history, @all[before.size].link)
     } else if is_taken {
+      prove may_be_taken(held.links, record, terminal)
+      prove held.links[terminal].start == record.at
       @mark_maybe_detached((terminal, client), from: 0)
       @note_spare((terminal, client), record)
+      prove is_step(held.links, record, before, @all)
+      prove heeds(held.links, @all, record, terminal)
     } else {
       is_taken = @detach(held, record, Attachment { terminal, link })
     }
 
+    prove every other: LinkId {
+      counts_record(record, other == terminal, other, before, @all)
+    }
+
+    prove not terminals[..index].has(terminal)
     proof step_keeps_all(held.links, history, record, before, @all)
   }
 }
@@ -119,6 +182,10 @@ fn terminals_of(held: Holders, record: Record, id: Str) -> List<LinkId> {
 
   claim every terminal: LinkId {
     result.has(terminal) == is_at_terminal(held.links, record, terminal)
+  }
+
+  claim every j in 0..result.size {
+    every i in 0..j { result[i] < result[j] }
   }
 
   name: Name = :session(record.host, id)
@@ -132,6 +199,14 @@ fn Attachments.attach(edit self, held: Holders, record: Record, take new: Attach
 
   claim is_step(held.links, record, old @all, @all)
   claim heeds(held.links, @all, record, (old new).terminal)
+  claim every other: LinkId {
+    counts_record(record, other == (old new).terminal, other, old @all, @all)
+  }
+
+  claim @all.size == (old @all).size + 1
+    and if @all[@all.size - 1].link.gap == :maybe_detached {
+      @spare_detaches.has(((old new).pair(), record.at))
+    }
 
   pair = new.pair()
   new.link.upstream = held.live_at(:session(record.host, new.link.session), record.at)
@@ -166,20 +241,61 @@ fn may_be_for_earlier_terminal(held: Holders, attach: Record, id: LinkId) -> Boo
 // one was open from before the detach's time.
 fn Attachments.detach(edit self, held: Holders, record: Record, take new: Attachment) -> Bool {
   proved require is_ready(held.links, record, @all, new) and record.event is :detach(..)
+  proved require are_by(@last_detaches, record.at)
 
+  claim are_by(@last_detaches, record.at)
   claim is_step(held.links, record, old @all, @all)
   claim heeds(held.links, @all, record, (old new).terminal)
+  claim every other: LinkId {
+    counts_record(record, other == (old new).terminal, other, old @all, @all)
+  }
+
+  claim every each in @all[(old @all).size..] { each.link.gap == :start_not_logged }
+  claim adds_at_most(old @spare_detaches, @spare_detaches, (old new).pair(), record.at)
 
   pair = new.pair()
   clients = detaching_clients(held, :session(record.host, new.link.session), record.at)
   var since = held.links[new.terminal].start
   if clients.first() is some(client) {
     since = max(since, held.links[client].start)
+    prove every each in @all {
+      if is_open_for(pair, each) and each.link.start < since {
+        is_client_gone(held.links, each.link, since)
+      }
+    } by {
+      earlier_clients_are_gone(held.links, each, client, since)
+    }
+
     @end_leftovers(held, pair, client, Ending.unlogged(since, record))
   }
 
+  spec cleared = @all
+  prove is_step(held.links, record, old @all, cleared)
+  prove has_same_counts(old @all, cleared)
+  prove every each in cleared {
+    if is_open_for(pair, each) and each.link.start < since {
+      is_client_gone(held.links, each.link, since)
+    }
+  }
+
   was_attached = @oldest(pair) is some(oldest) and @all[oldest].link.start < record.at
-  if not @end_next(pair, record, since) {
+  is_own = @end_next(pair, record, since)
+  prove is_step(held.links, record, old @all, @all)
+  prove every other: LinkId {
+    counts_record(record, other == pair.0, other, old @all, @all)
+  }
+
+  prove if is_own {
+    any each in @all {
+      each.terminal == pair.0 and takes_detach(held.links, record, each.link)
+    }
+  } else {
+    every each in cleared {
+      each.terminal != pair.0 or not outlives(held.links, each.link, record)
+    }
+  }
+
+  if not is_own {
     new.link.start = max(since, @last_detaches.get(pair) else since)
     new.link.end = Ending.logged(record)
     new.link.upstream = clients
@@ -195,6 +311,27 @@ fn Attachments.detach(edit self, held: Holders, record: Record, take new: Attach
 // Ends one of the pair's attachments, if any is open. Returns whether it's known to be the
 // detaching client's own, as it is if it's no older than `since`.
 fn Attachments.end_next(edit self, pair: Pair, detach: Record, since: Moment) -> Bool {
+  proved require detach.event is :detach(..) and are_up_to(@all, detach.at)
+  proved require every each in @all { each.pair() != pair or is_about(detach, each.link) }
+
+  claim are_detached(pair, detach, since, old @all, @all)
+  claim every other: LinkId {
+    counts_record(detach, other == pair.0, other, old @all, @all)
+  }
+
+  claim adds_at_most(old @spare_detaches, @spare_detaches, pair, detach.at)
+  claim if result {
+    any each in @all {
+      each.pair() == pair
+        and since <= each.link.start
+        and each.link.gap != :start_not_logged
+        and each.link.end == Ending.logged(detach)
+    }
+  } else {
+    (any each in old @all { is_open_for(pair, each) and each.link.start < since })
+      or every each in old @all { not is_open_for(pair, each) }
+  }
+
   oldest = @all[@oldest(pair) else return false].link
 
   // That attach may have been to the earlier terminal, and if so the detach is from there too.
@@ -224,14 +361,22 @@ fn Attachments.oldest(self, pair: Pair) -> Size? { (try @open.get(pair)).first()
 
 // The pair's open attachments stay, from that place on, but a detach may have been meant for them.
 fn Attachments.mark_maybe_detached(edit self, pair: Pair, from: Size) {
+  claim are_marked(pair, old @all, @all) and has_same_counts(old @all, @all)
+
   open = @open.get(pair) else return
-  for place in from..open.size { @all[open[place]].link.gap = :maybe_detached }
+  for place in from..open.size {
+    invariant are_marked(pair, old @all, @all) and has_same_counts(old @all, @all)
+
+    @all[open[place]].link.gap = :maybe_detached
+  }
 }
 
 // The place, among the pair's open attachments, of the one that a detach ends. That's the oldest,
 // except that those in doubt go last. If one of them took the detach, a later attachment that had
 // really ended could stay, with no gap, and its client be named for work done after they'd left.
 fn Attachments.next_to_end(self, pair: Pair) -> Size {
+  claim result == 0 or result < @open[pair].size
+
   for place, position in @open[pair] {
     if not is_in_doubt(@all[position].link) { return place }
   }
@@ -263,20 +408,51 @@ fn detaching_clients(held: Holders, name: Name, at: Moment) -> List<LinkId> {
 
 // Ends the attachments that earlier holders of the client's id left open.
 fn Attachments.end_leftovers(edit self, held: Holders, pair: Pair, client: LinkId, ending: Ending) {
+  proved require client < held.links.size and not ending.is_logged
+
+  claim are_left(pair, held.links[client].start, ending, old @all, @all)
+  claim has_same_counts(old @all, @all)
+  claim if not is_assumed(held.links[client]) {
+    every each in @all {
+      if each.pair() == pair and each.link.end is none {
+        held.links[client].start <= each.link.start
+      }
+    }
+  }
+
   while @oldest(pair) is some(oldest)
       and is_left_over(held, @all[oldest].link, held.links[client]) {
+    invariant are_left(pair, held.links[client].start, ending, old @all, @all)
+    invariant has_same_counts(old @all, @all)
+
     @end(pair, 0, ending)
   }
 }
 
 // If neither the client's start nor the end of whoever attached was seen, they may be one session.
 fn is_left_over(held: Holders, link: Link, client: Link) -> Bool {
-  link.start < client.start
-    and (client.gap != :start_not_logged or end_of_client(held, link) is not none)
+  is_assumed_client =
+    client.kind is :terminal | :unknown_session and client.gap == :start_not_logged
+  link.start < client.start and (not is_assumed_client or end_of_client(held, link) is not none)
 }
 
 fn Attachments.end(edit self, pair: Pair, place: Size, ending: Ending) {
+  proved require @open.get(pair) is some(open) and place < open.size
+
+  spec before = @open[pair]
+  prove before[place] < @all.size and @all[before[place]].pair() == pair
+  prove every j in 0..before.size { j == place or before[j] != before[place] }
+  prove every other, positions in @open {
+    other == pair or every j in 0..positions.size { positions[j] != before[place] }
+  }
+
   position = @open[pair].remove(place)
+  prove position == before[place] and @open[pair].size == before.size - 1
+  prove every j in 0..@open[pair].size {
+    @open[pair][j] == before[if j < place { j } else { j + 1 }]
+  }
+
+  prove every j in 0..@open[pair].size { @open[pair][j] != position }
   @all[position].link.end = ending
 }
 

@@ -1,6 +1,9 @@
 // What it means for the links and the actions to be those that the records give. These terms call
 // none of the code that the claims are about.
-import ./attachment_terms { is_at_terminal, is_attachment, outlives, stands_for }
+import ./attachment_terms {
+  Stay, attach_count, begins_in, detach_count, holds_through, is_at_terminal, is_attachment,
+  is_detached_in, may_be_taken, outlives, stands_for, takes_detach,
+}
 import ./link_terms {
   are_holders, comes_from, ends_after_start, held_at, is_assumed, shows, take_turns,
 }
@@ -112,19 +115,46 @@ pub spec fn is_sole_carrier(all: [Link], before: Int, connection: LinkId) -> Boo
   }
 }
 
-// The terminal leads only to its own attachments. They include one for each attach and each detach,
-// and none that outlives its detach.
+// One of the terminal's attachments stands for the record. One outlives a detach only if that ends
+// another.
+pub spec fn heeds_record(all: [Link], terminal: LinkId, record: Record) -> Bool {
+  terminal < all.size
+    and (may_be_taken(all, record, terminal)
+      or any id in all[terminal].upstream { id < all.size and stands_for(all, record, all[id]) })
+    and ((any id in all[terminal].upstream { id < all.size and takes_detach(all, record, all[id]) })
+      or every id in all[terminal].upstream {
+        id < all.size and not outlives(all, all[id], record)
+      })
+}
+
+// With more attaches than detaches, an attachment remains. It takes two attaches to make two.
+pub spec fn heeds_counts(all: [Link], history: [Record], terminal: LinkId, stay: Stay) -> Bool {
+  terminal < all.size
+    and (if holds_through(all, terminal, stay.terminal, stay)
+        and attach_count(history, stay) > detach_count(history, stay) {
+          any id in all[terminal].upstream {
+            id < all.size and begins_in(stay, all[id]) and not is_detached_in(stay, all[id])
+          }
+        })
+    and every one in all[terminal].upstream {
+      every other in all[terminal].upstream {
+        if one < other < all.size and begins_in(stay, all[one]) and begins_in(stay, all[other]) {
+          attach_count(history, stay) > 1
+        }
+      }
+    }
+}
+
+// The terminal leads only to its own attachments, and they heed each attach and each detach.
 pub spec fn leads_to_attachments(all: [Link], history: [Record], terminal: LinkId) -> Bool {
   terminal < all.size
     and (every id in all[terminal].upstream {
       id < all.size and is_attachment(all, history, terminal, all[id])
     })
-    and every record in history {
-      if is_at_terminal(all, record, terminal) {
-        (any id in all[terminal].upstream { stands_for(all, record, all[id]) })
-          and every id in all[terminal].upstream { not outlives(all[id], record) }
-      }
-    }
+    and (every record in history {
+      if is_at_terminal(all, record, terminal) { heeds_record(all, terminal, record) }
+    })
+    and every stay: Stay { heeds_counts(all, history, terminal, stay) }
 }
 
 pub spec fn are_links_of(history: [Record], known: Site, all: [Link]) -> Bool {

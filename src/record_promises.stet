@@ -1,8 +1,12 @@
 // The harms that must never happen, stated about the records themselves. Each goes all the way from
 // a history to the finding for an action.
-import ./attachment_terms { is_about, is_at_terminal, outlives }
+import ./attachment_terms {
+  Stay, attach_count, begins_in, detach_count, holds_through, is_about, is_at_terminal,
+  is_attachment, is_detached_in, outlives, takes_detach,
+}
 import ./evidence_terms {
-  are_links_of, has_origin, is_by, is_carrier, leads_to_attachments, stays_on_its_host,
+  are_links_of, has_origin, heeds_counts, heeds_record, is_by, is_carrier, leads_to_attachments,
+  stays_on_its_host,
 }
 import ./findings { judge }
 import ./link_terms { ends, held_at, is_assumed, name_freed_by, name_of, name_taken_by, starts }
@@ -12,7 +16,7 @@ import ./log_terms { is_in_order }
 import ./records { Record, Route }
 import ./scopes { Scope }
 import ./site { Site }
-import ./terms { is_in, names, was_live }
+import ./terms { is_in, is_whole, names, was_live }
 import ./windows { Window }
 
 // The record shows that the link was over: its id or its port was given up or given out again, or
@@ -51,7 +55,31 @@ pub proof fn reuse_never_hands_work_to_an_earlier_holder(
   }
 }
 
-// No chain goes from a terminal to an attachment after its detach, unless it has a gap.
+// The detach ended another of the terminal's attachments, and each of the two had an attach.
+pub spec fn ended_another(
+  all: [Link],
+  history: [Record],
+  terminal: LinkId,
+  detach: Record,
+  attachment: Link,
+) -> Bool {
+  terminal < all.size
+    and detach.event is :detach(client, id)
+    and any other in all[terminal].upstream {
+      other < all.size
+        and takes_detach(all, detach, all[other])
+        and attach_count(history, Stay {
+          host: detach.host,
+          client,
+          terminal: id,
+          from: min(attachment.start, all[other].start),
+          to: detach.at,
+        }) > 1
+    }
+}
+
+// No chain goes from a terminal to an attachment after its detach, unless it has a gap, or the
+// client was attached twice and the detach ended the other.
 pub proof fn nobody_is_blamed_after_detaching(
   history: [Record],
   known: Site,
@@ -62,6 +90,7 @@ pub proof fn nobody_is_blamed_after_detaching(
   terminal: LinkId,
 ) {
   require is_in_order(history), history.has(detach), detach.at < action.at
+  require detach.event is :detach(..)
 
   claim if link(history, known) returns evidence {
     if judge(evidence.links, action, approved, scope) returns finding {
@@ -72,6 +101,7 @@ pub proof fn nobody_is_blamed_after_detaching(
             and is_about(detach, attachment)
             and attachment.start < detach.at {
           finding.verdict == :unknown_author
+            or ended_another(evidence.links, history, terminal, detach, attachment)
         }
       }
     }
@@ -81,42 +111,50 @@ pub proof fn nobody_is_blamed_after_detaching(
     if is_at_terminal(evidence.links, detach, terminal) {
       prove leads_to_attachments(evidence.links, history, terminal)
       prove every id in evidence.links[terminal].upstream {
-        not outlives(evidence.links[id], detach)
+        if outlives(evidence.links, evidence.links[id], detach) {
+          ended_another(evidence.links, history, terminal, detach, evidence.links[id])
+        }
+      } by {
+        outliving_takes_two(evidence.links, history, terminal, detach, id)
+      }
+
+      prove every id in evidence.links[terminal].upstream {
+        if is_about(detach, evidence.links[id])
+            and evidence.links[id].start < detach.at
+            and was_live(evidence.links, id, action.at)
+            and is_whole(evidence.links, id, action.at)
+            and every behind in evidence.links[id].upstream { evidence.links[behind].gap is none } {
+          outlives(evidence.links, evidence.links[id], detach)
+        }
+      } by {
+        prove is_attachment(evidence.links, history, terminal, evidence.links[id])
+        prove evidence.links[id].upstream.size > 0
+        prove was_live(evidence.links, evidence.links[id].upstream[0], action.at)
       }
     }
   }
 }
 
-// A detach of the attach's client id, or a later attach of it, from then until just before `at`.
-pub spec fn interrupts(record: Record, attach: Record, at: Moment) -> Bool {
-  attach.event is :attach(client, id)
-    and record.host == attach.host
-    and record.at < at
-    and ((record.event == :detach(client, id) and attach.at <= record.at)
-      or (record.event == attach.event and attach.at < record.at))
-}
-
-// Whoever has attached to a terminal, and is still there, is in every chain that the terminal is
-// in.
+// A session that has attached to a terminal more often than it has detached, counting from any time
+// when both were there, is in every chain that the terminal is in, until either ends.
 pub proof fn nobody_at_a_terminal_is_overlooked(
   history: [Record],
   known: Site,
   action: Action,
   approved: [Window],
   scope: Scope?,
-  attach: Record,
+  stay: Stay,
   terminal: LinkId,
   client: LinkId,
 ) {
-  require is_in_order(history), history.has(attach), attach.at <= action.at
-  require every record in history { not interrupts(record, attach, action.at) }
+  require is_in_order(history), stay.to == action.at
+  require attach_count(history, stay) > detach_count(history, stay)
 
   claim if link(history, known) returns evidence {
     if judge(evidence.links, action, approved, scope) returns finding {
-      if attach.event is :attach(id, _)
-          and is_at_terminal(evidence.links, attach, terminal)
-          and held_at(evidence.links, client, Name.session(attach.host, id), attach.at)
-          and was_live(evidence.links, client, action.at)
+      if holds_through(evidence.links, client, stay.client, stay)
+          and holds_through(evidence.links, terminal, stay.terminal, stay)
+          and evidence.links[terminal].kind is :terminal
           and is_in(finding.attribution.chain, terminal) {
         is_in(finding.attribution.chain, client)
       }
@@ -124,11 +162,11 @@ pub proof fn nobody_at_a_terminal_is_overlooked(
   }
 
   if link(history, known) returns evidence {
-    if attach.event is :attach(id, _)
-        and is_at_terminal(evidence.links, attach, terminal)
-        and held_at(evidence.links, client, Name.session(attach.host, id), attach.at)
-        and was_live(evidence.links, client, action.at) {
+    if holds_through(evidence.links, client, stay.client, stay)
+        and holds_through(evidence.links, terminal, stay.terminal, stay)
+        and evidence.links[terminal].kind is :terminal {
       prove leads_to_attachments(evidence.links, history, terminal)
+      prove heeds_counts(evidence.links, history, terminal, stay)
       prove any behind in evidence.links[terminal].upstream {
         was_live(evidence.links, behind, action.at) and evidence.links[behind].upstream.has(client)
       }
@@ -250,4 +288,29 @@ proof fn is_over_after(
   require id < all.size, rules_out(record, all[id])
 
   claim not was_live(all, id, at)
+}
+
+proof fn outliving_takes_two(
+  all: [Link],
+  history: [Record],
+  terminal: LinkId,
+  detach: Record,
+  id: LinkId,
+) {
+  require leads_to_attachments(all, history, terminal), all[terminal].upstream.has(id)
+  require history.has(detach), is_at_terminal(all, detach, terminal), outlives(all, all[id], detach)
+
+  claim ended_another(all, history, terminal, detach, all[id])
+
+  prove heeds_record(all, terminal, detach)
+
+  if detach.event is :detach(client, name)
+      and all[terminal].upstream.first_where(other => takes_detach(all, detach, all[other]))
+        is some(other) {
+    from = min(all[id].start, all[other].start)
+    stay = Stay { host: detach.host, client, terminal: name, from, to: detach.at }
+    prove heeds_counts(all, history, terminal, stay)
+    prove begins_in(stay, all[id]) and begins_in(stay, all[other]) and id != other
+    prove attach_count(history, stay) > 1
+  }
 }

@@ -1,6 +1,55 @@
 // Why the attachments are just those that the records give.
 part of attachments
 
+// Each pair's list has just its attachments that have no end, oldest first.
+spec fn lists_open(open: Map<Pair, Deque<Size>>, found: [Attachment]) -> Bool {
+  (every pair, positions in open {
+    every j in 0..positions.size {
+      positions[j] < found.size
+        and found[positions[j]].pair() == pair
+        and found[positions[j]].link.end is none
+        and found[positions[j]].link.gap != :start_not_logged
+        and every i in 0..j {
+          positions[i] < positions[j]
+            and found[positions[i]].link.start <= found[positions[j]].link.start
+        }
+    }
+  })
+    and every position, each in found {
+      each.link.end is not none
+        or (open.get(each.pair()) is some(positions) and positions.has(position))
+    }
+}
+
+// Each spare detach is in the logs.
+spec fn are_logged(all: [Link], history: [Record], spares: Map<(Pair, Moment), Set<Text>>) -> Bool {
+  every key, _ in spares {
+    any record in history {
+      record.event is :detach(client, _)
+        and client == key.0.1
+        and record.at == key.1
+        and is_at_terminal(all, record, key.0.0)
+    }
+  }
+}
+
+spec fn are_by(times: Map<Pair, Moment>, now: Moment) -> Bool {
+  every _, time in times { time <= now }
+}
+
+spec fn adds_at_most(
+  before: Map<(Pair, Moment), Set<Text>>,
+  after: Map<(Pair, Moment), Set<Text>>,
+  pair: Pair,
+  at: Moment,
+) -> Bool {
+  every key, _ in after { before.has(key) or key == (pair, at) }
+}
+
+spec fn is_explained(history: [Record], link: Link) -> Bool {
+  link.gap != :maybe_detached or any record in history { is_detach_at(record, link, link.start) }
+}
+
 spec fn are_up_to(found: [Attachment], at: Moment) -> Bool {
   every each in found { is_up_to(each.link, at) }
 }
@@ -32,40 +81,141 @@ spec fn is_ready(all: [Link], record: Record, found: [Attachment], new: Attachme
 }
 
 spec fn may_end_at(all: [Link], record: Record, link: Link) -> Bool {
-  link.end is not some(end) or is_client_gone(all, link, end.at) or can_end(record, link)
+  link.end is not some(end)
+    or if end.is_logged {
+      is_detach_at(record, link, end.at)
+    } else {
+      is_client_gone(all, link, end.at)
+    }
 }
 
-spec fn differ_only_in_end(before: Attachment, after: Attachment) -> Bool {
-  after.terminal == before.terminal and after.link == Link { ..before.link, end: after.link.end }
+spec fn with_end(each: Attachment, end: Ending?) -> Attachment {
+  Attachment { ..each, link: Link { ..each.link, end } }
 }
 
-spec fn is_replaced(found: [Attachment], each: Attachment) -> Bool {
-  any other in found {
-    other.terminal == each.terminal
-      and other.link.host == each.link.host
-      and other.link.session == each.link.session
-      and other.link.kind == each.link.kind
-      and other.link.start == each.link.start
-      and other.link.gap != :start_not_logged
-      and other.link.end is none
+spec fn with_doubt(each: Attachment) -> Attachment {
+  Attachment { ..each, link: Link { ..each.link, gap: :maybe_detached } }
+}
+
+spec fn is_open_for(pair: Pair, each: Attachment) -> Bool {
+  each.pair() == pair and each.link.end is none and each.link.gap != :start_not_logged
+}
+
+// Some of the pair's open attachments are put in doubt.
+spec fn are_marked(pair: Pair, before: [Attachment], after: [Attachment]) -> Bool {
+  before.size == after.size and every position, each in before {
+    after[position] == each or (is_open_for(pair, each) and after[position] == with_doubt(each))
   }
 }
 
-// All that one record may do at a terminal: end an attachment that's open, and add one. If it ends
-// one as soon as it began, another stands for the same attach.
+// Some of the pair's open attachments from before that time are given the ending.
+spec fn are_left(
+  pair: Pair,
+  since: Moment,
+  ending: Ending,
+  before: [Attachment],
+  after: [Attachment],
+) -> Bool {
+  before.size == after.size and every position, each in before {
+    after[position] == each
+      or (is_open_for(pair, each)
+        and each.link.start < since
+        and after[position] == with_end(each, ending))
+  }
+}
+
+// Some of the pair's open attachments are ended by the detach, or put in doubt by it.
+spec fn are_detached(
+  pair: Pair,
+  detach: Record,
+  since: Moment,
+  before: [Attachment],
+  after: [Attachment],
+) -> Bool {
+  before.size == after.size and every position, was in before {
+    each = after[position]
+    ending = if since <= was.link.start {
+      Ending.logged(detach)
+    } else {
+      Ending.unlogged(since, detach)
+    }
+
+    each == was
+      or (is_open_for(pair, was)
+        and (each.link.end is none or each.link.end == ending)
+        and (each == with_end(was, each.link.end)
+          or (each == with_end(with_doubt(was), each.link.end) and was.link.start == detach.at)))
+  }
+}
+
+// Those who made the pair's attachments before `client` had the id were gone by its start.
+proof fn earlier_clients_are_gone(all: [Link], each: Attachment, client: LinkId, at: Moment) {
+  require take_turns(all), every link in all { ends_after_start(link) }
+  require is_tied(all, each), each.link.gap != :start_not_logged
+  require client < all.size, name_of(all[client]) == Name.session(each.link.host, each.link.session)
+  require each.link.start < all[client].start <= at
+
+  claim is_client_gone(all, each.link, at)
+}
+
+// All that one record may do at a terminal: end attachments that are open, put those that began at
+// its own time in doubt, and add one.
 spec fn is_step(all: [Link], record: Record, before: [Attachment], after: [Attachment]) -> Bool {
   before.size <= after.size and every position, each in after {
     is_up_to(each.link, record.at)
       and if position < before.size {
-        each == before[position]
-          or (before[position].link.end is none
-            and differ_only_in_end(before[position], each)
+        was = before[position]
+        each == was
+          or (was.link.end is none
+            and was.link.gap != :start_not_logged
             and may_end_at(all, record, each.link)
-            and (outlasts_its_attach(all, each.link) or is_replaced(after, each)))
+            and (each == with_end(was, each.link.end)
+              or (each == with_end(with_doubt(was), each.link.end)
+                and is_detach_at(record, was.link, was.link.start))))
       } else {
         is_made_by(all, record, each.terminal, each.link) and may_end_at(all, record, each.link)
       }
   }
+}
+
+spec fn has_same_counts(before: [Attachment], after: [Attachment]) -> Bool {
+  every terminal: LinkId {
+    every stay: Stay {
+      begun_count(after, terminal, stay) == begun_count(before, terminal, stay)
+        and detached_count(after, terminal, stay) == detached_count(before, terminal, stay)
+    }
+  }
+}
+
+// If the record `applies` to the terminal, an attach adds an attachment and a detach may end one.
+spec fn counts_record(
+  record: Record,
+  applies: Bool,
+  terminal: LinkId,
+  before: [Attachment],
+  after: [Attachment],
+) -> Bool {
+  every stay: Stay {
+    begun_count(after, terminal, stay)
+        == begun_count(before, terminal, stay) + Int(applies and is_attach_in(stay, record))
+      and detached_count(after, terminal, stay)
+        <= detached_count(before, terminal, stay) + Int(applies and is_detach_in(stay, record))
+  }
+}
+
+proof fn one_more_agrees(
+  all: [Link],
+  done: [Record],
+  record: Record,
+  before: [Attachment],
+  after: [Attachment],
+) {
+  require agree_in_number(all, done, before)
+  require every terminal: LinkId {
+    counts_record(record, is_at_terminal(all, record, terminal), terminal, before, after)
+  }
+
+  claim agree_in_number(all, done + [record], after)
 }
 
 spec fn keeps_heeding(all: [Link], now: Moment, before: [Attachment], after: [Attachment]) -> Bool {
@@ -87,6 +237,7 @@ proof fn step_keeps_all(
 ) {
   require history.has(record), is_step(all, record, before, after)
   require are_attachments(all, history, before)
+  require every each in after[before.size..] { is_explained(history, each.link) }
 
   claim are_attachments(all, history, after) and keeps_heeding(all, record.at, before, after)
 }
@@ -94,8 +245,9 @@ proof fn step_keeps_all(
 // The attachment is unchanged, or its unlogged end is brought forward to that of its clients.
 spec fn is_trimmed(all: [Link], before: Attachment, after: Attachment) -> Bool {
   after == before
-    or (differ_only_in_end(before, after)
+    or (after == with_end(before, after.link.end)
       and after.link.end is some(end)
+      and not end.is_logged
       and is_client_gone(all, after.link, end.at)
       and (before.link.end is not some(was) or (not was.is_logged and end.at <= was.at)))
 }
@@ -108,8 +260,9 @@ proof fn trimming_keeps_all(
 ) {
   require are_attachments(all, history, before), before.size == after.size
   require every record in history { heeds_everywhere(all, before, record) }
+  require agree_in_number(all, history, before)
   require every position in 0..after.size { is_trimmed(all, before[position], after[position]) }
 
-  claim are_attachments(all, history, after)
+  claim are_attachments(all, history, after) and agree_in_number(all, history, after)
   claim every record in history { heeds_everywhere(all, after, record) }
 }

@@ -160,6 +160,7 @@ proof fn terminal_has_its_attachments(
   require traced.size == held.size, is_built_on(held, all), is_joined(traced, attached, all)
   require attachments.are_attachments(held, history, attached)
   require every record in history { attachments.heeds_everywhere(held, attached, record) }
+  require attachments.agree_in_number(held, history, attached)
   require terminal < traced.size, traced[terminal].kind is :terminal
 
   claim leads_to_attachments(all, history, terminal)
@@ -200,7 +201,9 @@ proof fn joining_keeps_all(
   require every record in history { shows(held, record) }
   require attachments.are_attachments(held, history, attached)
   require every record in history { attachments.heeds_everywhere(held, attached, record) }
+  require attachments.agree_in_number(held, history, attached)
   require is_traced(held, known, traced), is_joined(traced, attached, all)
+  require all.size <= Size.max_items()
 
   claim is_built_on(held, all) and are_links_of(history, known, all)
 
