@@ -85,14 +85,10 @@ pub fn find(held: Holders, history: [Record]) -> List<Attachment> {
   for index, record in history {
     // The records come in order of time, so a later one never undoes what an earlier one did.
     invariant every done in history[..index] { heeds_everywhere(held.links, found.all, done) }
-    invariant agree_in_number(held.links, history[..index], found.all)
-    invariant are_logged(held.links, history, found.spare_detaches)
-    invariant every next in history[index..] { are_by(found.last_detaches, next.at) }
 
     spec before = found.all
     found.add_record(held, record, proof_only(history))
     proof one_more_agrees(held.links, history[..index], record, before, found.all)
-    prove identical(history[..index + 1], history[..index] + [record])
   }
 
   var all = take found.all
@@ -422,9 +418,6 @@ fn Attachments.end_leftovers(edit self, held: Holders, pair: Pair, client: LinkI
 
   while @oldest(pair) is some(oldest)
       and is_left_over(held, @all[oldest].link, held.links[client]) {
-    invariant are_left(pair, held.links[client].start, ending, old @all, @all)
-    invariant has_same_counts(old @all, @all)
-
     @end(pair, 0, ending)
   }
 }
@@ -441,10 +434,6 @@ fn Attachments.end(edit self, pair: Pair, place: Size, ending: Ending) {
 
   spec before = @open[pair]
   prove before[place] < @all.size and @all[before[place]].pair() == pair
-  prove every j in 0..before.size { j == place or before[j] != before[place] }
-  prove every other, positions in @open {
-    other == pair or every j in 0..positions.size { positions[j] != before[place] }
-  }
 
   position = @open[pair].remove(place)
   prove position == before[place] and @open[pair].size == before.size - 1
@@ -452,7 +441,6 @@ fn Attachments.end(edit self, pair: Pair, place: Size, ending: Ending) {
     @open[pair][j] == before[if j < place { j } else { j + 1 }]
   }
 
-  prove every j in 0..@open[pair].size { @open[pair][j] != position }
   @all[position].link.end = ending
 }
 

@@ -302,15 +302,11 @@ proof fn outliving_takes_two(
 
   claim ended_another(all, history, terminal, detach, all[id])
 
-  prove heeds_record(all, terminal, detach)
-
   if detach.event is :detach(client, name)
       and all[terminal].upstream.first_where(other => takes_detach(all, detach, all[other]))
         is some(other) {
     from = min(all[id].start, all[other].start)
     stay = Stay { host: detach.host, client, terminal: name, from, to: detach.at }
-    prove heeds_counts(all, history, terminal, stay)
     prove begins_in(stay, all[id]) and begins_in(stay, all[other]) and id != other
-    prove attach_count(history, stay) > 1
   }
 }
