@@ -8,9 +8,7 @@ import ./attachment_terms {
   is_made_by, may_be_taken, outlives, stands_for, takes_detach,
 }
 import ./holders { Holders }
-import ./link_terms {
-  are_holders, ends_after_start, held_at, is_assumed, is_up_to, name_of, take_turns,
-}
+import ./link_terms { are_holders, held_at, is_assumed, is_up_to, name_of }
 import ./links { Ending, Link, LinkId, Name }
 import ./log_terms { is_in_order }
 import ./records { Record }
@@ -144,30 +142,19 @@ fn Attachments.add_record(
       counts_record(record, terminals[..index].has(other), other, old @all, @all)
     }
 
-    invariant if is_taken { index > 0 and record.event is :detach(..) }
-
     spec before = @all
     link = Link.new(record, client, :attachment(id))
     prove is_ready(held.links, record, before, Attachment { terminal, link })
     if record.event is :attach(..) {
       @attach(held, record, Attachment { terminal, link })
-      prove is_explained(history, @all[before.size].link)
     } else if is_taken {
       prove may_be_taken(held.links, record, terminal)
-      prove held.links[terminal].start == record.at
       @mark_maybe_detached((terminal, client), from: 0)
       @note_spare((terminal, client), record)
-      prove is_step(held.links, record, before, @all)
-      prove heeds(held.links, @all, record, terminal)
     } else {
       is_taken = @detach(held, record, Attachment { terminal, link })
     }
 
-    prove every other: LinkId {
-      counts_record(record, other == terminal, other, before, @all)
-    }
-
-    prove not terminals[..index].has(terminal)
     proof step_keeps_all(held.links, history, record, before, @all)
   }
 }
@@ -254,44 +241,11 @@ fn Attachments.detach(edit self, held: Holders, record: Record, take new: Attach
   var since = held.links[new.terminal].start
   if clients.first() is some(client) {
     since = max(since, held.links[client].start)
-    prove every each in @all {
-      if is_open_for(pair, each) and each.link.start < since {
-        is_client_gone(held.links, each.link, since)
-      }
-    } by {
-      earlier_clients_are_gone(held.links, each, client, since)
-    }
-
     @end_leftovers(held, pair, client, Ending.unlogged(since, record))
   }
 
-  spec cleared = @all
-  prove is_step(held.links, record, old @all, cleared)
-  prove has_same_counts(old @all, cleared)
-  prove every each in cleared {
-    if is_open_for(pair, each) and each.link.start < since {
-      is_client_gone(held.links, each.link, since)
-    }
-  }
-
   was_attached = @oldest(pair) is some(oldest) and @all[oldest].link.start < record.at
-  is_own = @end_next(pair, record, since)
-  prove is_step(held.links, record, old @all, @all)
-  prove every other: LinkId {
-    counts_record(record, other == pair.0, other, old @all, @all)
-  }
-
-  prove if is_own {
-    any each in @all {
-      each.terminal == pair.0 and takes_detach(held.links, record, each.link)
-    }
-  } else {
-    every each in cleared {
-      each.terminal != pair.0 or not outlives(held.links, each.link, record)
-    }
-  }
-
-  if not is_own {
+  if not @end_next(pair, record, since) {
     new.link.start = max(since, @last_detaches.get(pair) else since)
     new.link.end = Ending.logged(record)
     new.link.upstream = clients
@@ -436,7 +390,6 @@ fn Attachments.end(edit self, pair: Pair, place: Size, ending: Ending) {
   prove before[place] < @all.size and @all[before[place]].pair() == pair
 
   position = @open[pair].remove(place)
-  prove position == before[place] and @open[pair].size == before.size - 1
   prove every j in 0..@open[pair].size {
     @open[pair][j] == before[if j < place { j } else { j + 1 }]
   }

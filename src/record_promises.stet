@@ -2,16 +2,16 @@
 // a history to the finding for an action.
 import ./attachment_terms {
   Stay, attach_count, begins_in, detach_count, holds_through, is_about, is_at_terminal,
-  is_attachment, is_detached_in, outlives, takes_detach,
+  is_attachment, outlives, takes_detach,
 }
 import ./evidence_terms {
-  are_links_of, has_origin, heeds_counts, heeds_record, is_by, is_carrier, leads_to_attachments,
+  are_links_of, has_origin, heeds_counts, is_by, is_carrier, leads_to_attachments,
   stays_on_its_host,
 }
 import ./findings { judge }
-import ./link_terms { ends, held_at, is_assumed, name_freed_by, name_of, name_taken_by, starts }
+import ./link_terms { ends, is_assumed, name_freed_by, name_of, name_taken_by, starts }
 import ./linking { link }
-import ./links { Action, Link, LinkId, Name }
+import ./links { Action, Link, LinkId }
 import ./log_terms { is_in_order }
 import ./records { Record, Route }
 import ./scopes { Scope }

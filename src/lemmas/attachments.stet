@@ -148,16 +148,6 @@ spec fn are_detached(
   }
 }
 
-// Those who made the pair's attachments before `client` had the id were gone by its start.
-proof fn earlier_clients_are_gone(all: [Link], each: Attachment, client: LinkId, at: Moment) {
-  require take_turns(all), every link in all { ends_after_start(link) }
-  require is_tied(all, each), each.link.gap != :start_not_logged
-  require client < all.size, name_of(all[client]) == Name.session(each.link.host, each.link.session)
-  require each.link.start < all[client].start <= at
-
-  claim is_client_gone(all, each.link, at)
-}
-
 // All that one record may do at a terminal: end attachments that are open, put those that began at
 // its own time in doubt, and add one.
 spec fn is_step(all: [Link], record: Record, before: [Attachment], after: [Attachment]) -> Bool {
