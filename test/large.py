@@ -91,6 +91,18 @@ def ring(count, leads_out):
     yield 2, "db action session=t account=admin command=x"
 
 
+def panes(count):
+    """Bob opens Ann's terminal that many times, and closes all but one, and then the last."""
+    yield 0, "db console session=a account=ann"
+    yield 0, "db console session=b account=bob"
+    yield 0, "db terminal session=t"
+    yield 1, "db attach session=a terminal=t"
+    for second, kind, times in [(2, "attach", count), (3, "detach", count - 1), (5, "detach", 1)]:
+        yield from [(second, f"db {kind} session=b terminal=t")] * times
+    yield 4, "db action session=t account=admin command=x"
+    yield 6, "db action session=t account=admin command=x"
+
+
 def long_commands():
     yield 0, "db console session=1 account=ann"
     yield 1, f"db action session=1 account=admin command={'a' * 100_000}"
@@ -123,6 +135,7 @@ check("nested switches", nested_switches(50_000 * SCALE), [("Ann", 0, 9)], [0, 0
 check("diamonds", diamonds(100), [("Ann", 0, 9)], [0, 0, 0, 1, 0])
 check("closed ring", ring(50_000 * SCALE, False), [("Ann", 0, 9)], [0, 0, 1, 0, 0])
 check("open ring", ring(50_000 * SCALE, True), [("Ann", 0, 9)], [0, 0, 0, 1, 0])
+check("panes", panes(200_000 * SCALE), [("Ann", 0, 9)], [0, 1, 0, 1, 0])
 
 # Each of 5,000 jobs has four rows, which allow four of a visit's ten steps.
 count = 10_000 * SCALE
