@@ -376,11 +376,17 @@ fn Attachments.end_leftovers(edit self, held: Holders, pair: Pair, client: LinkI
   }
 }
 
-// If neither the client's start nor the end of whoever attached was seen, they may be one session.
 fn is_left_over(held: Holders, link: Link, client: Link) -> Bool {
-  is_assumed_client =
-    client.kind is :terminal | :unknown_session and client.gap == :start_not_logged
-  link.start < client.start and (not is_assumed_client or end_of_client(held, link) is not none)
+  link.start < client.start and not may_be_same_client(held, link, client)
+}
+
+// Neither the end of whoever attached nor this client's start was seen, and nobody came between.
+fn may_be_same_client(held: Holders, link: Link, client: Link) -> Bool {
+  client.kind is :terminal | :unknown_session
+    and client.gap == :start_not_logged
+    and end_of_client(held, link) is none
+    and held.last_begun(:session(client.host, client.session), client.start - 1us)
+      == link.upstream.max()
 }
 
 fn Attachments.end(edit self, pair: Pair, place: Size, ending: Ending) {

@@ -310,3 +310,16 @@ test "an attach has a gap just if a detach with nothing to end is in another fil
   (first, second) = each((attach, detach), (detach, attach))
   expect authors_in_files(["{attached}\n{first}", "{second}\n{act}"]) == ["Bob"]
 }
+
+test "a client from before the logs isn't taken for a terminal if its id was given out between" {
+  log = """
+    {ann_in_t}
+    3 db attach session=own terminal=t
+    4 db console session=own account=cy
+    5 db attach session=b terminal=own
+    6 db attach session=own terminal=t
+    7 db detach session=own terminal=t
+    9 $act
+    """
+  expect authors_of(log) == ["Ann"]
+}
