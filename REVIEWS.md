@@ -1,5 +1,7 @@
 # Reviews
 
+Bugs 1, 2, 5 and 6 have since been fixed, and a repeated option is now refused (question 9).
+
 ## 2027-01-09, of c3b3696
 
 ### What was tried
