@@ -2,6 +2,7 @@
 
 ## Open questions about the spec
 - Should a detach end the oldest attachment even if that one is in doubt? One that was made just as its session's or its terminal's id changed hands may be the earlier holder's, and one with `maybe_detached` may be over. If the session then attaches and detaches again, ending the oldest would leave the second attachment with no gap, and work could be approved as theirs after they'd left, against rule 2. For now those in doubt are ended last, so the session stays a candidate and the author is unknown.
+- Should two identical attaches with one timestamp, in two files, count twice? They can't be told from one line that two exports share, so for now they count once. If a log was really rotated between them, one detach then drops the session, against rule 17.
 
 ## Rules that must always hold
 1. Nobody is named for an action just because they were signed in. A chain of logged links has to lead from the action to them.
