@@ -323,3 +323,22 @@ test "a client from before the logs isn't taken for a terminal if its id was giv
     """
   expect authors_of(log) == ["Ann"]
 }
+
+test "a late detach may be from a terminal whose start, and so whose attach, wasn't seen" {
+  before = each(
+    "2 db attach session=a terminal=t",
+    "2 db action session=t account=ann command=x",
+    // The start of a second terminal is lost, so Bob's attach to it is put down to the first.
+    "2 db terminal session=t\n2 db end session=t\n2 db attach session=b terminal=t",
+  )
+  log = """
+    {before}
+    5 db end session=t
+    5 db terminal session=t
+    5 db attach session=b terminal=t
+    5 db detach session=b terminal=t
+    6 db attach session=a terminal=t
+    9 $act
+    """
+  expect authors_of(log) == ["Bob Ann (maybe_detached)"]
+}
