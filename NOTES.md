@@ -39,7 +39,7 @@
 - Each attach makes an attachment of its own. A detach ends only the oldest that its session has open to that terminal, though any that are in doubt go last, and the session's end ends them all.
 - If neither an attached client's start nor its end was logged, and its id's next holder has no logged start either, as when it turns out to be a terminal's, the two may be one session. So that holder's attach ends none of the client's attachments, and its detach only one.
 - A detach ends only an attachment that its own client made. With no attach, it makes its client a candidate since their last detach, and the author unknown. A detach that's logged after its client's end is that of the id's last holder, and one after its terminal's end is from the last terminal with that id.
-- If the session's or the terminal's id changes hands at a detach's timestamp, and the earlier one still had such an attachment open, the detach ends that one and no other. The new attachment stays, but never makes anyone the author of later work. For a session's id it keeps the gap that it had, and for a terminal's it gets `maybe_detached`, in place of any other. An attach that's written after the detach, in the same file, is left alone.
+- If the session's or the terminal's id changes hands at a detach's timestamp, and the earlier one still had such an attachment open, the detach ends that one and no other. The new attachment stays, but never makes anyone the author of later work. For a session's id it keeps the gap that it had, and for a terminal's it gets `maybe_detached`, in place of any other. If the terminal's id comes from a holder whose start wasn't logged, that one is taken to have had such an attachment. An attach that's written after the detach, in the same file, is left alone.
 - If a terminal's id changes hands at an attach's own timestamp, its client is only a candidate for the new terminal's work, unless the attach is written after that terminal's start, in the same run of lines.
 - A terminal whose start isn't in the logs gives candidates but never an author, since someone may have been attached all along. It gives none before its first logged attach.
 - Servers may share an address, at once or in turn. A port is its server's own, so a server's records end only the connections that it opened, and a disconnect with no connect there reaches back to that server's last connection on the port.

@@ -245,7 +245,9 @@ fn Attachments.detach(edit self, held: Holders, record: Record, take new: Attach
   }
 
   was_attached = @oldest(pair) is some(oldest) and @all[oldest].link.start < record.at
-  if not @end_next(pair, record, since) {
+  is_elsewhere = replaces_unseen_terminal(held, new.terminal, record.at)
+  if is_elsewhere { @mark_maybe_detached(pair, from: 0) }
+  if is_elsewhere or not @end_next(pair, record, since) {
     new.link.start = max(since, @last_detaches.get(pair) else since)
     new.link.end = Ending.logged(record)
     new.link.upstream = clients
@@ -256,6 +258,15 @@ fn Attachments.detach(edit self, held: Holders, record: Record, take new: Attach
 
   @last_detaches[pair] = record.at
   was_attached
+}
+
+// The terminal starts at that time, and takes its id from a holder whose start wasn't logged.
+// Anyone may have been attached to that one, so a detach at that time may be from there.
+fn replaces_unseen_terminal(held: Holders, id: LinkId, at: Moment) -> Bool {
+  terminal = held.links[id]
+  if terminal.start != at or terminal.gap == :start_not_logged { return false }
+  held.live_at(:session(terminal.host, terminal.session), at)
+    .any(other => { other < id and held.links[other].gap == :start_not_logged })
 }
 
 // Ends one of the pair's attachments, if any is open. Returns whether it's known to be the
