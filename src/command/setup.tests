@@ -1,0 +1,85 @@
+// What the tests in this folder and in main.tests share. They run the real main on a simulated
+// machine, which holds the files in example/.
+import json
+import server/scenarios { CommandResult, run_command, write_file }
+import ../main
+
+pub const example_logs = embed "../../example/logs/"
+const example_site: [u8] = embed "../../example/site.json"
+const example_windows: [u8] = embed "../../example/windows.csv"
+
+pub const options = "--site site.json --windows windows.csv"
+
+pub fn with_example(scene: fn()) {
+  scenarios.run(main.main, autostart: false, () => {
+    write_file("site.json", example_site)
+    write_file("windows.csv", example_windows)
+    for (name, contents) in example_logs { write_file("logs/{name}", contents) }
+    scene()
+  })
+}
+
+pub const one_change = """
+  job,person,host,start,end
+  CHG-1,Alice Ng,core,2027-01-04T22:00:00Z,2027-01-04T23:00:00Z
+  """
+
+// Runs the command on logs named a, b and so on, whose times leave out the date.
+pub fn run_on(logs: [Str], flags: Str = "--json") -> CommandResult {
+  names = ["a", "b", "c"][..logs.size]
+  for index, log in logs {
+    lines =
+      log.lines().map(line => if line.starts_with("#") { "{line}" } else { "2027-01-04T{line}" })
+    write_file("{names[index]}", lines.join("\n"))
+  }
+
+  run_command("{flags} {options} {names.join(" ")}")
+}
+
+// Runs the command with a scope, which has to leave each line as it was without one, but for its
+// verdict and a last field. Returns the exit code, and each action's verdict and rows.
+pub fn run_with_scope(scope: Str, log: Str) -> (Int, List<Text>) {
+  write_file("scope.csv", scope)
+  unscoped = run_on([log]).stdout.lines().map(line => "{line}")
+  result = run_on([log], "--json --scope scope.csv")
+  expect result.stderr == "" and result.stdout.lines().size == unscoped.size
+
+  var actions = List<Text>()
+  for index, line in result.stdout.lines() {
+    action = json.parse(line)
+    verdict = action.at("verdict").text()
+    old_verdict = json.parse(unscoped[index]).at("verdict").text()
+    expect line.cut_text(`,"allowed_by":[`).0 + "}"
+      == unscoped[index].replace("\"verdict\":\"{old_verdict}", "\"verdict\":\"{verdict}")
+
+    rows = action.at("allowed_by")
+      .items()
+      .map(row => { " {row.at("job").text()}@{row.at("record").text()}" })
+
+    actions.push("{verdict}{rows.join("")}")
+  }
+
+  (result.exit_code, actions)
+}
+
+pub fn refused(message: Str) -> CommandResult {
+  CommandResult { exit_code: 2, stderr: "admin-trace: {message}\n" }
+}
+
+// Each action's verdict and candidates, and then its gap if it has one.
+pub fn verdicts(result: CommandResult) -> List<Text> {
+  result.stdout.lines().map(line => {
+    action = json.parse(line)
+    names = action.at("candidate_people").items().list()
+      + action.at("candidate_scheduled_jobs").items().list()
+    gap = if action.at("gap").opt_text() is some(name) { " ({name})" } else { "" }
+    "{action.at("verdict").text()}: {names.map(name => "{name.text()}").join(", ")}{gap}"
+  })
+}
+
+pub const alice_in_t = """
+  22:00:00Z core console session=1 account=alice
+  22:00:01Z core terminal session=t
+  22:00:01Z core attach session=1 terminal=t
+  22:00:02Z core terminal session=u
+  """
