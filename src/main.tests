@@ -10,6 +10,12 @@ const example_scoped_report: [u8] = embed "../example/scoped-report.txt"
 
 fn log_names() -> List<Text> { example_logs.map(((name, _)) => "logs/{name}") }
 
+fn alice_runs(commands: [Str]) -> Text {
+  actions =
+    commands.map(command => "22:05:00Z core action session=a account=admin command={command}")
+  "22:01:00Z core console session=a account=alice\n{actions.join("\n")}"
+}
+
 test "the example gives its report, in any order of its logs, and with each given twice"
     with scenarios {
   names = log_names()
@@ -75,11 +81,6 @@ test "a reader that goes away ends the tool with 141" with scenarios {
   })
 }
 
-const alice_reboots = """
-  22:01:00Z core console session=a account=alice
-  22:05:00Z core action session=a account=admin command=reboot
-  """
-
 test "an option that's given twice gives no report" with scenarios {
   (flags, repeated) = each(
     ("--scope strict.csv --scope loose.csv", "--scope"),
@@ -90,7 +91,7 @@ test "an option that's given twice gives no report" with scenarios {
   with_example(() => {
     write_file("strict.csv", "kind,job,host,account,command\nchange,CHG-1042,core,admin,df\n")
     write_file("loose.csv", "kind,job,host,account,command\nchange,CHG-1042,core,admin,<any>\n")
-    result = run_on([alice_reboots], "--json {flags}")
+    result = run_on([alice_runs(["reboot"])], "--json {flags}")
     expect result.exit_code == 2 and result.stdout == ""
     expect result.stderr.contains("{repeated} was given twice")
   })
@@ -98,7 +99,7 @@ test "an option that's given twice gives no report" with scenarios {
 
 test "--json and a log may be repeated" with scenarios {
   with_example(() => {
-    result = run_on([alice_reboots], "--json a --json")
+    result = run_on([alice_runs(["reboot"])], "--json a --json")
     expect result.exit_code == 0 and verdicts(result) == ["approved: Alice Ng"]
   })
 }
@@ -127,12 +128,6 @@ test "every file that the command line names is read, or the run is refused" (
     result = run_command(words.join(" "))
     expect result.exit_code == 2 and result.stdout == ""
   })
-}
-
-fn alice_runs(commands: [Str]) -> Text {
-  actions =
-    commands.map(command => "22:05:00Z core action session=a account=admin command={command}")
-  "22:01:00Z core console session=a account=alice\n{actions.join("\n")}"
 }
 
 test "a command with half of a surrogate pair gives its place and no report" with scenarios {

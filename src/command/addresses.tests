@@ -1,7 +1,9 @@
 // People who are known by their own addresses.
 import json
 import server/scenarios { write_file }
-import ./setup { alice_in_t, one_change, refused, run_on, run_with_scope, verdicts, with_example }
+import ./setup {
+  alices_terminal, one_change, refused, run_on, run_with_scope, verdicts, with_example,
+}
 
 // Alice and Bob have these addresses, and only Alice has a window.
 fn with_addresses(alices: [Str], bobs: [Str], scene: fn()) {
@@ -192,14 +194,14 @@ test "an address counts only as a sign-in's from" with scenarios {
 
 test "an address that two people have gives no report" with scenarios {
   with_addresses(["198.51.100.7"], ["::ffff:198.51.100.7"], () => {
-    expect run_on([alice_in_t])
+    expect run_on([alices_terminal])
       == refused("site.json: 198.51.100.7 belongs to both Alice Ng and Bob Ruiz")
   })
 }
 
 test "a range of addresses gives no report" with scenarios {
   with_addresses(["198.51.100.0/24"], [], () => {
-    expect run_on([alice_in_t]) == refused(
+    expect run_on([alices_terminal]) == refused(
       `site.json: "people.*.addresses[0], line 5": must be an IP address, such as 192.0.2.1`
     )
   })

@@ -1,13 +1,7 @@
 // Who is attached to a terminal, and the records that the reports cite for it.
 import json
 import server/scenarios
-import ./setup { alice_in_t, run_on, verdicts, with_example }
-
-const alices_terminal = """
-  22:01:00Z core console session=a account=alice
-  22:02:00Z core terminal session=t
-  22:02:00Z core attach session=a terminal=t
-  """
+import ./setup { alices_terminal, run_on, verdicts, with_example }
 
 // For each attachment in the chain of a line of JSON, the records that it cites, and any gap.
 fn attachments_in(line: Str) -> List<Text> {
@@ -130,10 +124,11 @@ test "a stray line that reverses a rotated log neither drops a client nor keeps 
 
 test "a client that's only attached to itself leaves the author unknown" with scenarios {
   log = """
-    {alice_in_t}
-    22:00:03Z core attach session=u terminal=t
-    22:00:05Z core attach session=u terminal=u
-    22:00:06Z core action session=t account=admin command=wipe
+    {alices_terminal}
+    22:02:30Z core terminal session=u
+    22:03:00Z core attach session=u terminal=t
+    22:05:00Z core attach session=u terminal=u
+    22:06:00Z core action session=t account=admin command=wipe
     """
   with_example(() => {
     result = run_on([log])
@@ -150,10 +145,11 @@ test "a client that's only attached to itself leaves the author unknown" with sc
 
 test "a loop that leads out to a person is no gap" with scenarios {
   log = """
-    {alice_in_t}
-    22:00:03Z core attach session=t terminal=u
-    22:00:05Z core attach session=u terminal=t
-    22:00:06Z core action session=t account=admin command=restart
+    {alices_terminal}
+    22:02:30Z core terminal session=u
+    22:03:00Z core attach session=t terminal=u
+    22:05:00Z core attach session=u terminal=t
+    22:06:00Z core action session=t account=admin command=restart
     """
   with_example(() => {
     result = run_on([log])

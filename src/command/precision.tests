@@ -1,13 +1,11 @@
 // Logs whose times have different numbers of digits.
 import server/scenarios { CommandResult }
-import ./setup { refused, run_on, verdicts, with_example }
+import ./setup { alices_terminal, refused, run_on, verdicts, with_example }
 
-const alice_and_bob_share_t = """
-  22:00:00Z core console session=1 account=alice
-  22:00:01Z core console session=2 account=bob
-  22:00:02Z core terminal session=t
-  22:00:02Z core attach session=1 terminal=t
-  22:00:03Z core attach session=2 terminal=t
+const bob_joins_alice = """
+  {alices_terminal}
+  22:03:00Z core console session=b account=bob
+  22:04:00Z core attach session=b terminal=t
   """
 
 fn mixed_precision(odd: Str, first: Str) -> CommandResult {
@@ -15,8 +13,8 @@ fn mixed_precision(odd: Str, first: Str) -> CommandResult {
 }
 
 test "a detach in whole seconds isn't compared with an action in milliseconds" with scenarios {
-  terminals = "{alice_and_bob_share_t}\n22:00:05Z core detach session=2 terminal=t"
-  actions = "22:00:05.300Z core action session=t account=admin command=wipe"
+  terminals = "{bob_joins_alice}\n22:05:00Z core detach session=b terminal=t"
+  actions = "22:05:00.300Z core action session=t account=admin command=wipe"
   with_example(() => {
     expect run_on([terminals, actions]) == mixed_precision("b:1", "a:1")
   })
@@ -36,12 +34,12 @@ test "precision is counted as written, in records of any kind and not in comment
 test "logs that all have milliseconds are compared exactly, whatever the windows have"
     with scenarios {
   terminals = """
-    {alice_and_bob_share_t.replace("Z", ".000Z")}
-    22:00:05.700Z core detach session=2 terminal=t
+    {bob_joins_alice.replace("Z", ".000Z")}
+    22:05:00.700Z core detach session=b terminal=t
     """
   actions = """
-    22:00:05.300Z core action session=t account=admin command=wipe
-    22:00:05.701+00:00 core action session=t account=admin command=restart
+    22:05:00.300Z core action session=t account=admin command=wipe
+    22:05:00.701+00:00 core action session=t account=admin command=restart
     """
   with_example(() => {
     result = run_on([terminals, actions])

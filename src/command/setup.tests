@@ -77,9 +77,9 @@ pub fn verdicts(result: CommandResult) -> List<Text> {
   })
 }
 
-pub const alice_in_t = """
-  22:00:00Z core console session=1 account=alice
-  22:00:01Z core terminal session=t
-  22:00:01Z core attach session=1 terminal=t
-  22:00:02Z core terminal session=u
+// Alice, in her session a, is attached to the terminal t.
+pub const alices_terminal = """
+  22:01:00Z core console session=a account=alice
+  22:02:00Z core terminal session=t
+  22:02:00Z core attach session=a terminal=t
   """
