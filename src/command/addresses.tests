@@ -1,29 +1,6 @@
 // People who are known by their own addresses.
-import json
-import server/scenarios { write_file }
-import ./setup {
-  alices_terminal, one_change, refused, run_on, run_with_scope, verdicts, with_example,
-}
-
-// Alice and Bob have these addresses, and only Alice has a window.
-fn with_addresses(alices: [Str], bobs: [Str], scene: fn()) {
-  site_text = """
-    \{
-      "shared_accounts": ["admin", "root"],
-      "hosts": \{ "gate": ["10.0.0.1"], "core": ["10.0.0.2", "2001:db8:1::2"] },
-      "people": \{
-        "Alice Ng": \{ "accounts": ["alice"], "addresses": [{alices.map(json.quote).join(", ")}] },
-        "Bob Ruiz": \{ "accounts": ["bob"], "addresses": [{bobs.map(json.quote).join(", ")}] },
-        "Cy Tran": \{ "keys": ["SHA256:cy"] }
-      }
-    }
-    """
-  with_example(() => {
-    write_file("site.json", site_text)
-    write_file("windows.csv", one_change)
-    scene()
-  })
-}
+import server/scenarios
+import ./setup { TestSite, alices_terminal, refused, run_on, run_with_scope, verdicts, with_site }
 
 test "a sign-in from a person's address is theirs, whatever its port and account" with scenarios {
   log = """
@@ -33,7 +10,7 @@ test "a sign-in from a person's address is theirs, whatever its port and account
     22:10:00Z core login session=1 account=root from=198.51.100.7:50222 to=10.0.0.2:22
     22:11:00Z core action session=1 account=root command="systemctl restart ledger"
     """
-  with_addresses(["198.51.100.7"], [], () => {
+  with_site(TestSite { alices: ["198.51.100.7"] }, () => {
     result = run_on([log])
     expect result.exit_code == 0
       and verdicts(result) == ["approved: Alice Ng", "approved: Alice Ng"]
@@ -62,7 +39,7 @@ test "an address is followed through a gateway, and names nobody at another addr
     22:07:00Z core action session=3 account=admin command=id
     22:08:00Z core action session=4 account=admin command=uptime
     """
-  with_addresses(["198.51.100.7"], ["198.51.100.8"], () => {
+  with_site(TestSite { alices: ["198.51.100.7"], bobs: ["198.51.100.8"] }, () => {
     result = run_on([log])
     expect result.exit_code == 1
     expect verdicts(result) == [
@@ -85,7 +62,7 @@ test "an address doesn't push aside the owner of the account or the key" with sc
     22:07:00Z core action session=3 account=admin command=id
     22:08:00Z core action session=4 account=admin command=id
     """
-  with_addresses(["198.51.100.7"], [], () => {
+  with_site(TestSite { alices: ["198.51.100.7"] }, () => {
     result = run_on([log])
     expect result.exit_code == 1
     expect verdicts(result) == [
@@ -106,8 +83,10 @@ test "a person's address matches however it's written" with scenarios {
     22:06:00Z core action session=2 account=admin command=id
     22:07:00Z core action session=3 account=admin command=id
     """
-  alices = ["2001:DB8:0:0:0:0:0:7", "::ffff:198.51.100.7", "198.51.100.17", "198.51.100.17"]
-  with_addresses(alices, [], () => {
+  alices: List<Text> = [
+    "2001:DB8:0:0:0:0:0:7", "::ffff:198.51.100.7", "198.51.100.17", "198.51.100.17",
+  ]
+  with_site(TestSite { alices }, () => {
     result = run_on([log])
     expect result.exit_code == 0
     expect verdicts(result) == ["approved: Alice Ng", "approved: Alice Ng", "approved: Alice Ng"]
@@ -124,7 +103,7 @@ test "two people who are known by their addresses can share a terminal" with sce
     22:06:00Z core attach session=2 terminal=maint
     22:07:00Z core action session=maint account=admin command="vi /etc/ledger/limits.conf"
     """
-  with_addresses(["198.51.100.7"], ["198.51.100.8"], () => {
+  with_site(TestSite { alices: ["198.51.100.7"], bobs: ["198.51.100.8"] }, () => {
     result = run_on([log])
     expect result.exit_code == 1
     expect verdicts(result) == ["approved: Alice Ng", "several_candidates: Alice Ng, Bob Ruiz"]
@@ -138,7 +117,7 @@ test "a scope applies to a person who's known by their address" with scenarios {
     22:05:00Z core action session=1 account=admin command="apt-get upgrade ledger"
     22:06:00Z core action session=1 account=admin command="ledger-admin set-limit 4417 50000"
     """
-  with_addresses(["198.51.100.7"], [], () => {
+  with_site(TestSite { alices: ["198.51.100.7"] }, () => {
     (exit_code, actions) = run_with_scope(scope, log)
     expect exit_code == 1 and actions == ["approved CHG-1@scope.csv:2", "outside_scope"]
   })
@@ -160,7 +139,7 @@ test "a hop stays a hop, even if its server's address is listed as a person's" w
     22:03:00Z core login session=2 account=admin {route}
     22:04:00Z core action session=2 account=admin command=wipe
     """
-  with_addresses(["10.0.0.1", "127.0.0.1"], [], () => {
+  with_site(TestSite { alices: ["10.0.0.1", "127.0.0.1"] }, () => {
     expect verdicts(run_on([log])) == [expected]
   })
 }
@@ -173,7 +152,7 @@ test "a server's address makes its person only a candidate if the connection was
     22:03:00Z core action session=1 account=admin command=wipe
     22:04:00Z core action session=2 account=admin command=wipe
     """
-  with_addresses(["10.0.0.1"], [], () => {
+  with_site(TestSite { alices: ["10.0.0.1"] }, () => {
     expect verdicts(run_on([log])) == [
       "unknown_author: Alice Ng (no_connection)",
       "unknown_author: Bob Ruiz, Alice Ng (no_connection)",
@@ -187,20 +166,20 @@ test "an address counts only as a sign-in's from" with scenarios {
     22:02:00Z core connect session=1 from=10.0.0.2:40000 to=198.51.100.7:22
     22:03:00Z core action session=1 account=admin command=wipe
     """
-  with_addresses(["10.0.0.2", "198.51.100.7"], [], () => {
+  with_site(TestSite { alices: ["10.0.0.2", "198.51.100.7"] }, () => {
     expect verdicts(run_on([log])) == ["unknown_author:  (unknown_credential)"]
   })
 }
 
 test "an address that two people have gives no report" with scenarios {
-  with_addresses(["198.51.100.7"], ["::ffff:198.51.100.7"], () => {
+  with_site(TestSite { alices: ["198.51.100.7"], bobs: ["::ffff:198.51.100.7"] }, () => {
     expect run_on([alices_terminal])
       == refused("site.json: 198.51.100.7 belongs to both Alice Ng and Bob Ruiz")
   })
 }
 
 test "a range of addresses gives no report" with scenarios {
-  with_addresses(["198.51.100.0/24"], [], () => {
+  with_site(TestSite { alices: ["198.51.100.0/24"] }, () => {
     expect run_on([alices_terminal]) == refused(
       `site.json: "people.*.addresses[0], line 5": must be an IP address, such as 192.0.2.1`
     )

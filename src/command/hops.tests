@@ -1,12 +1,6 @@
 // Hops from servers that share an address.
-import server/scenarios { write_file }
-import ./setup { run_on, verdicts, with_example }
-
-fn write_site_with(hosts: Str) {
-  site_text = `{"shared_accounts": ["admin"], "hosts": $hosts, "people": $people}`
-  people = `{"Alice Ng": {"accounts": ["alice"]}, "Bob Ruiz": {"accounts": ["bob"]}}`
-  write_file("site.json", site_text.replace("$hosts", hosts).replace("$people", people))
-}
+import server/scenarios
+import ./setup { TestSite, run_on, verdicts, with_site }
 
 test "two servers that use one address at once both have a candidate" with scenarios {
   log = """
@@ -18,8 +12,8 @@ test "two servers that use one address at once both have a candidate" with scena
     22:00:04Z gate login session=2 account=admin from=172.17.0.1:40000 to=172.17.0.1:22
     22:00:05Z core action session=2 account=admin command=wipe
     """
-  with_example(() => {
-    write_site_with(`{"gate": ["10.0.0.1", "172.17.0.1"], "core": ["10.0.0.2", "172.17.0.1"]}`)
+  hosts = `{"gate": ["10.0.0.1", "172.17.0.1"], "core": ["10.0.0.2", "172.17.0.1"]}`
+  with_site(TestSite { hosts }, () => {
     result = run_on([log])
     expect verdicts(result) == ["several_candidates: Bob Ruiz, Alice Ng"] and result.exit_code == 1
 
@@ -39,8 +33,8 @@ test "an address that moves to another server is still followed" with scenarios 
     22:00:02Z core login session=3 account=admin from=10.0.0.1:40000 to=10.0.0.2:22
     22:00:05Z core action session=3 account=admin command=restart
     """
-  with_example(() => {
-    write_site_with(`{"gate": ["10.0.0.1"], "newgate": ["10.0.0.1"], "core": ["10.0.0.2"]}`)
+  hosts = `{"gate": ["10.0.0.1"], "newgate": ["10.0.0.1"], "core": ["10.0.0.2"]}`
+  with_site(TestSite { hosts }, () => {
     result = run_on([log])
     expect verdicts(result) == ["approved: Alice Ng"] and result.exit_code == 0
   })

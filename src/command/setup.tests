@@ -24,6 +24,32 @@ pub const one_change = """
   CHG-1,Alice Ng,core,2027-01-04T22:00:00Z,2027-01-04T23:00:00Z
   """
 
+const gate_and_core = `{"gate": ["10.0.0.1"], "core": ["10.0.0.2", "2001:db8:1::2"]}`
+
+// How a test's site differs from the usual: its hosts, as JSON, and Alice's and Bob's addresses.
+pub data TestSite { hosts: Text = gate_and_core, alices: List<Text> = [], bobs: List<Text> = [] }
+
+// Only Alice has a window there.
+pub fn with_site(site: TestSite, scene: fn()) {
+  (alices, bobs) = (json.encode(site.alices), json.encode(site.bobs))
+  site_text = """
+    \{
+      "shared_accounts": ["admin", "root"],
+      "hosts": {site.hosts},
+      "people": \{
+        "Alice Ng": \{ "accounts": ["alice"], "addresses": {alices} },
+        "Bob Ruiz": \{ "accounts": ["bob"], "addresses": {bobs} },
+        "Cy Tran": \{ "keys": ["SHA256:cy"] }
+      }
+    }
+    """
+  with_example(() => {
+    write_file("site.json", site_text)
+    write_file("windows.csv", one_change)
+    scene()
+  })
+}
+
 // Runs the command on logs named a, b and so on, whose times leave out the date.
 pub fn run_on(logs: [Str], flags: Str = "--json") -> CommandResult {
   names = ["a", "b", "c"][..logs.size]
