@@ -1,6 +1,6 @@
 // People who are known by their own addresses.
 import server/scenarios
-import ./setup { TestSite, alices_terminal, refused, run_on, run_with_scope, verdicts, with_site }
+import ./setup { TestSite, alices_terminal, refused, run_on, verdicts, with_site }
 
 test "a sign-in from a person's address is theirs, whatever its port and account" with scenarios {
   log = """
@@ -107,19 +107,6 @@ test "two people who are known by their addresses can share a terminal" with sce
     result = run_on([log])
     expect result.exit_code == 1
     expect verdicts(result) == ["approved: Alice Ng", "several_candidates: Alice Ng, Bob Ruiz"]
-  })
-}
-
-test "a scope applies to a person who's known by their address" with scenarios {
-  scope = "kind,job,host,account,command\nchange,CHG-1,core,admin,apt-get upgrade <word>\n"
-  log = """
-    22:01:00Z core login session=1 account=admin from=198.51.100.7:50100 to=10.0.0.2:22
-    22:05:00Z core action session=1 account=admin command="apt-get upgrade ledger"
-    22:06:00Z core action session=1 account=admin command="ledger-admin set-limit 4417 50000"
-    """
-  with_site(TestSite { alices: ["198.51.100.7"] }, () => {
-    (exit_code, actions) = run_with_scope(scope, log)
-    expect exit_code == 1 and actions == ["approved CHG-1@scope.csv:2", "outside_scope"]
   })
 }
 

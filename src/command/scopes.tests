@@ -1,6 +1,52 @@
 // Holding each job to its scope.
+import json
 import server/scenarios { run_command, write_file }
-import ./setup { one_change, options, refused, run_with_scope, with_example }
+import ./setup { TestSite, one_change, options, refused, run_on, with_site }
+
+// `actions` has each action's verdict, and then the rows that allowed it.
+data Outcome { exit_code: Int, actions: List<Text> }
+
+// Runs the command with the scope, and checks it against a run without one.
+fn run_with_scope(
+  scope: Str,
+  log: Str,
+  windows: Str = one_change,
+  site: TestSite = TestSite {},
+) -> Outcome {
+  var outcome = Outcome { exit_code: 0, actions: [] }
+  with_site(site, () => {
+    write_file("windows.csv", windows)
+    write_file("scope.csv", scope)
+    unscoped = run_on([log]).stdout.lines().map(line => "{line}")
+    result = run_on([log], "--json --scope scope.csv")
+    expect result.stderr == "" and result.stdout.lines().size == unscoped.size
+
+    outcome.exit_code = result.exit_code
+    for index, line in result.stdout.lines() {
+      expect_same_but_for_scope(line, unscoped[index])
+      outcome.actions.push(verdict_and_rows(line))
+    }
+  })
+
+  outcome
+}
+
+// A scope may change a line's verdict, and adds a last field.
+fn expect_same_but_for_scope(scoped: Str, unscoped: Str) {
+  verdict = "{json.parse(scoped).at("verdict").text()}"
+  old_verdict = "{json.parse(unscoped).at("verdict").text()}"
+  expect scoped.cut_text(`,"allowed_by":[`).0 + "}"
+    == unscoped.replace("\"verdict\":\"{old_verdict}", "\"verdict\":\"{verdict}")
+}
+
+fn verdict_and_rows(line: Str) -> Text {
+  action = json.parse(line)
+  rows = action.at("allowed_by")
+    .items()
+    .map(row => { " {row.at("job").text()}@{row.at("record").text()}" })
+
+  "{action.at("verdict").text()}{rows.join("")}"
+}
 
 test "a window doesn't allow another command, or the same one under another account"
     with scenarios {
@@ -17,18 +63,16 @@ test "a window doesn't allow another command, or the same one under another acco
     22:30:00Z core action session=1 account=root command="systemctl restart ledger"
     23:00:00Z core action session=1 account=admin command="apt-get upgrade ledger"
     """
-  with_example(() => {
-    write_file("windows.csv", one_change)
-    (exit_code, actions) = run_with_scope(scope, log)
-    expect exit_code == 1
-    expect actions == [
+  expect run_with_scope(scope, log) == Outcome {
+    exit_code: 1,
+    actions: [
       "approved CHG-1@scope.csv:2",
       "outside_scope",
       "outside_scope",
       "approved CHG-1@scope.csv:3",
       "outside_window",
-    ]
-  })
+    ],
+  }
 }
 
 test "every row that allows an action is cited, whichever of the open jobs it's for"
@@ -53,17 +97,15 @@ test "every row that allows an action is cited, whichever of the open jobs it's 
     23:40:00Z core scheduled session=2 job=nightly-backup
     23:41:00Z core action session=2 account=root command="pg_dump ledger > /backup/2027-01-04.sql"
     """
-  with_example(() => {
-    write_file("windows.csv", changes)
-    (exit_code, actions) = run_with_scope(scope, log)
-    expect exit_code == 0
-    expect actions == [
+  expect run_with_scope(scope, log, windows: changes) == Outcome {
+    exit_code: 0,
+    actions: [
       "approved CHG-1@scope.csv:3",
       "approved CHG-2@scope.csv:2 CHG-1@scope.csv:4 CHG-1@scope.csv:5",
       "approved CHG-2@scope.csv:2",
       "scheduled nightly-backup@scope.csv:6",
-    ]
-  })
+    ],
+  }
 }
 
 test "a placeholder takes only its own characters, and nothing else is one" with scenarios {
@@ -89,11 +131,9 @@ test "a placeholder takes only its own characters, and nothing else is one" with
     22:11:00Z core action session=1 account=admin command="rm /tmp/ledger/a"
     22:12:00Z core action session=1 account=admin command="echo hello"
     """
-  with_example(() => {
-    write_file("windows.csv", one_change)
-    (exit_code, actions) = run_with_scope(scope, log)
-    expect exit_code == 1
-    expect actions == [
+  expect run_with_scope(scope, log) == Outcome {
+    exit_code: 1,
+    actions: [
       "approved CHG-1@scope.csv:2",
       "outside_scope",
       "outside_scope",
@@ -106,8 +146,8 @@ test "a placeholder takes only its own characters, and nothing else is one" with
       "approved CHG-1@scope.csv:4",
       "outside_scope",
       "outside_scope",
-    ]
-  })
+    ],
+  }
 }
 
 test "a scheduled job needs a row of its own, and a change's won't do" with scenarios {
@@ -130,19 +170,17 @@ test "a scheduled job needs a row of its own, and a change's won't do" with scen
     22:05:00Z core action session=3 account=root command="logrotate"
     22:06:00Z core action session=1 account=root command="logrotate"
     """
-  with_example(() => {
-    write_file("windows.csv", one_change)
-    (exit_code, actions) = run_with_scope(scope, log)
-    expect exit_code == 1
-    expect actions == [
+  expect run_with_scope(scope, log) == Outcome {
+    exit_code: 1,
+    actions: [
       "scheduled nightly-backup@scope.csv:4",
       "outside_scope",
       "outside_scope",
       "outside_scope",
       "scheduled CHG-1@scope.csv:3",
       "outside_scope",
-    ]
-  })
+    ],
+  }
 }
 
 test "another person's, time's or host's job allows nothing, and a row picks no author"
@@ -175,19 +213,17 @@ test "another person's, time's or host's job allows nothing, and a row picks no 
     22:16:00Z core detach session=1 terminal=t
     22:17:00Z core action session=t account=admin command="one"
     """
-  with_example(() => {
-    write_file("windows.csv", changes)
-    (exit_code, actions) = run_with_scope(scope, log)
-    expect exit_code == 1
-    expect actions == [
+  expect run_with_scope(scope, log, windows: changes) == Outcome {
+    exit_code: 1,
+    actions: [
       "outside_scope",
       "outside_scope",
       "outside_scope",
       "several_candidates",
       "approved CHG-1@scope.csv:2",
       "unknown_author",
-    ]
-  })
+    ],
+  }
 }
 
 test "an empty scope allows nothing" with scenarios {
@@ -197,12 +233,8 @@ test "an empty scope allows nothing" with scenarios {
     22:10:00Z core scheduled session=2 job=nightly-backup
     22:11:00Z core action session=2 account=root command="pg_dump ledger"
     """
-  with_example(() => {
-    write_file("windows.csv", one_change)
-    (exit_code, actions) = run_with_scope("", log)
-    expect exit_code == 1
-    expect actions == ["outside_scope", "outside_scope"]
-  })
+  expect run_with_scope("", log)
+    == Outcome { exit_code: 1, actions: ["outside_scope", "outside_scope"] }
 }
 
 test "a scope's command is trimmed, even in quotes, and a logged command never is" with scenarios {
@@ -219,24 +251,32 @@ test "a scope's command is trimmed, even in quotes, and a logged command never i
     22:04:00Z core action session=1 account=admin command="ls "
     22:05:00Z core action session=1 account=admin command="id "
     """
-  with_example(() => {
-    write_file("windows.csv", one_change)
-    (exit_code, actions) = run_with_scope(scope, log)
-    expect exit_code == 1
-    expect actions == [
+  expect run_with_scope(scope, log) == Outcome {
+    exit_code: 1,
+    actions: [
       "approved CHG-1@scope.csv:2",
       "outside_scope",
       "outside_scope",
       "outside_scope",
       "approved CHG-1@scope.csv:3",
-    ]
-  })
+    ],
+  }
+}
+
+test "a scope applies to a person who's known by their address" with scenarios {
+  scope = "kind,job,host,account,command\nchange,CHG-1,core,admin,apt-get upgrade <word>\n"
+  log = """
+    22:01:00Z core login session=1 account=admin from=198.51.100.7:50100 to=10.0.0.2:22
+    22:05:00Z core action session=1 account=admin command="apt-get upgrade ledger"
+    22:06:00Z core action session=1 account=admin command="ledger-admin set-limit 4417 50000"
+    """
+  expect run_with_scope(scope, log, site: TestSite { alices: ["198.51.100.7"] })
+    == Outcome { exit_code: 1, actions: ["approved CHG-1@scope.csv:2", "outside_scope"] }
 }
 
 test "a scope that can't be used gives its place and no report" with scenarios {
   start = "kind,job,host,account,command\nchange,CHG-1,core,admin,apt-get upgrade ledger\n"
-  with_example(() => {
-    write_file("windows.csv", one_change)
+  with_site(TestSite {}, () => {
     write_file("job.csv", "{start}change,CHG-7,core,admin,reboot\n")
     write_file("account.csv", "{start}scheduled,nightly-backup,core,alice,pg_dump ledger\n")
     write_file("short.csv", "kind,job,host,account\n")

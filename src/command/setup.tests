@@ -62,32 +62,6 @@ pub fn run_on(logs: [Str], flags: Str = "--json") -> CommandResult {
   run_command("{flags} {options} {names.join(" ")}")
 }
 
-// Runs the command with a scope, which has to leave each line as it was without one, but for its
-// verdict and a last field. Returns the exit code, and each action's verdict and rows.
-pub fn run_with_scope(scope: Str, log: Str) -> (Int, List<Text>) {
-  write_file("scope.csv", scope)
-  unscoped = run_on([log]).stdout.lines().map(line => "{line}")
-  result = run_on([log], "--json --scope scope.csv")
-  expect result.stderr == "" and result.stdout.lines().size == unscoped.size
-
-  var actions = List<Text>()
-  for index, line in result.stdout.lines() {
-    action = json.parse(line)
-    verdict = action.at("verdict").text()
-    old_verdict = json.parse(unscoped[index]).at("verdict").text()
-    expect line.cut_text(`,"allowed_by":[`).0 + "}"
-      == unscoped[index].replace("\"verdict\":\"{old_verdict}", "\"verdict\":\"{verdict}")
-
-    rows = action.at("allowed_by")
-      .items()
-      .map(row => { " {row.at("job").text()}@{row.at("record").text()}" })
-
-    actions.push("{verdict}{rows.join("")}")
-  }
-
-  (result.exit_code, actions)
-}
-
 pub fn refused(message: Str) -> CommandResult {
   CommandResult { exit_code: 2, stderr: "admin-trace: {message}\n" }
 }
