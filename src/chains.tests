@@ -1,4 +1,4 @@
-import ./sample { authors_in, evidence_of }
+import ./sample { answers_in, authors_in, evidence_of }
 
 test "a chain leads through each switch to the sign-in, and to nobody else who was signed in" {
   log = """
@@ -112,18 +112,19 @@ test "however terminals are nested, there's a gap just if one of them leads to n
 
   // Each pair detaches at most once.
   live = made.filter(pair => made.count(other => other == pair) > 1 or not detached.has(pair))
-  for terminal, answer in authors_in(log.join("\n")) {
+  for terminal, answer in answers_in(log.join("\n")) {
     behind = clients_behind(terminal, live)
     terminals = behind.keys().filter(session => session < 6)
-    gap = if terminals.any(session => not live.any(pair => pair.1 == session)) {
-      "unattended)"
+    gap: Gap? = if terminals.any(session => not live.any(pair => pair.1 == session)) {
+      :unattended
     } else if terminals.any(session => clients_behind(session, live).all(other => other < 6)) {
-      "circular)"
+      :circular
     } else {
-      ""
+      none
     }
 
-    expect (answer.cut('(').1 else "") == gap
-    expect answer.contains("Ann") == behind.has(6) and answer.contains("job:j") == behind.has(7)
+    expect answer.gap == gap
+    expect answer.candidates.has("Ann") == behind.has(6)
+    expect answer.candidates.has("job:j") == behind.has(7)
   }
 }

@@ -1,5 +1,5 @@
 // Following a sign-in back through the machines that it came by.
-import ./sample { authors_in }
+import ./sample { answers_in, authors_in }
 
 const ann_and_bob_on_gate = """
   1 gate login session=a account=ann from=192.0.2.1:5000 to=10.0.0.1:22
@@ -203,5 +203,5 @@ test "however coarse the clock, no server hides the connection that a sign-in ca
   moves: Moves,
 ) {
   (log, hops) = bridge_traffic(moves, moves_per_minute: each(1, 3, 24))
-  for index, answer in authors_in(log) { expect answer.words().has(hops[index].truth) }
+  for index, answer in answers_in(log) { expect answer.candidates.has(hops[index].truth) }
 }

@@ -2,7 +2,7 @@
 import time
 import ./chains
 import ./linking
-import ./links { Evidence }
+import ./links { Evidence, Gap }
 import ./logs
 import ./records { Record }
 import ./scopes { Scope }
@@ -62,19 +62,32 @@ pub fn scope_of(rows: Str, approved: [Window]) -> Scope {
   scopes.parse("scope", text, sample_site(), approved) catch e { panic("{e.reason}") }
 }
 
-// Says who is behind each action: its candidates, and then the gap in its chain if there is one.
-pub fn authors_in(log: Str) -> List<Text> { authors_in_files([log]) }
+// Who is behind an action. A candidate is a person's name, or a scheduled job's after "job:".
+pub data Answer { candidates: List<Text>, gap: Gap? }
 
-pub fn authors_in_files(files: [Str]) -> List<Text> {
+pub fn answers_in(log: Str) -> List<Answer> { answers_in_files([log]) }
+
+pub fn answers_in_files(files: [Str]) -> List<Answer> {
   evidence = evidence_of_files(files)
   evidence.actions.map(action => {
     attribution = chains.attribute(evidence.links, action)
-    var words = attribution.candidates.map(author => match author {
+    candidates = attribution.candidates.map(author => match author {
       :person(name) => "{name}"
       :scheduled_job(name) => "job:{name}"
     })
 
-    if attribution.gap is some(gap) { words.push("({gap.name})") }
+    Answer { candidates, gap: attribution.gap }
+  })
+}
+
+// Each answer in a few words, such as "Ann Bob (no_parent)", to compare with what a test spells
+// out.
+pub fn authors_in(log: Str) -> List<Text> { authors_in_files([log]) }
+
+pub fn authors_in_files(files: [Str]) -> List<Text> {
+  answers_in_files(files).map(answer => {
+    var words = copy answer.candidates
+    if answer.gap is some(gap) { words.push("({gap.name})") }
     words.join(" ")
   })
 }

@@ -1,5 +1,5 @@
 // Tries every short history of one session id and one terminal id, where much happens in a minute.
-import ./sample { authors_in_files }
+import ./sample { answers_in_files }
 
 type Move = attach | detach | new_client | new_terminal | wait
 
@@ -78,9 +78,12 @@ fn stories(move_count: Int) -> List<Story> {
 
 // Whoever is attached is a candidate, and nobody else is named unless there's a gap.
 fn Story.is_told_by(self, files: [Str]) -> Bool {
-  answer = authors_in_files(files)[0]
-  if answer.has('(') { return @attachment_count == 0 or answer.contains(@client) }
-  @attachment_count > 0 and answer == @client
+  answer = answers_in_files(files)[0]
+  if answer.gap is not none {
+    return @attachment_count == 0 or answer.candidates.has(@client)
+  }
+
+  @attachment_count > 0 and answer.candidates == [@client]
 }
 
 test "however ids change hands around a detach, nobody is dropped or wrongly named" {

@@ -1,23 +1,18 @@
 // Compares what the program makes of a made-up world's logs with what really happened there.
 import random
-import ./sample { authors_in, authors_in_files }
+import ./sample { Answer, answers_in, answers_in_files, authors_in }
 import ./world { Habits, World, nobody, stranger }
 
-data Answer { candidates: Set<Text>, has_gap: Bool }
-
-fn answers(log: [Text]) -> List<Answer> { answers_from([log.join("\n")]) }
-
-fn answers_from(files: [Str]) -> List<Answer> {
-  authors_in_files(files).map(text => {
-    (names, gap) = text.cut('(')
-    Answer { candidates: Set.of(names.words().map(name => "{name}")), has_gap: gap is not none }
-  })
-}
+fn answers(log: [Text]) -> List<Answer> { answers_in(log.join("\n")) }
 
 fn named(drivers: Set<Text>) -> Set<Text> { drivers.difference(Set<Text>.of([nobody, stranger])) }
 
+fn has_candidates(answer: Answer, drivers: Set<Text>) -> Bool {
+  Set.of(answer.candidates).has_all(named(drivers))
+}
+
 fn hides_nobody(answer: Answer, drivers: Set<Text>) -> Bool {
-  answer.has_gap or (answer.candidates.has_all(named(drivers)) and not drivers.has(stranger))
+  answer.gap is not none or (has_candidates(answer, drivers) and not drivers.has(stranger))
 }
 
 fn each_habit() -> Habits {
@@ -35,9 +30,12 @@ test "with whole logs and exact times, the candidates are just those who could h
     is_tidy: each(true, false),
     habits: each_habit(),
   )
-  expect answers(world.log) == world.drivers.map(drivers => {
-    Answer { candidates: named(drivers), has_gap: drivers.has(nobody) or drivers.has(stranger) }
-  })
+  found = answers(world.log)
+  expect found.size == world.drivers.size
+  for index, drivers in world.drivers {
+    expect Set.of(found[index].candidates) == named(drivers)
+    expect (found[index].gap is not none) == (drivers.has(nobody) or drivers.has(stranger))
+  }
 }
 
 test "when many records have the same time, nobody who could have acted is left out" (seed: u64) {
@@ -52,8 +50,8 @@ test "when many records have the same time, nobody who could have acted is left 
   found = answers(world.log)
   expect found.size == world.drivers.size
   for index, drivers in world.drivers {
-    expect found[index].candidates.has_all(named(drivers))
-    expect found[index].has_gap or not drivers.has(stranger)
+    expect has_candidates(found[index], drivers)
+    expect found[index].gap is not none or not drivers.has(stranger)
   }
 }
 
@@ -66,8 +64,8 @@ test "a tie at one time never makes a wrong answer at another look sure" (seed: 
   busy = Set.of(world.log.filter(line => not line.contains(" action ")).map(minute_of))
   found = answers(world.log)
   for index, line in world.log.filter(line => line.contains(" action ")) {
-    if busy.has(minute_of(line)) or found[index].has_gap { continue }
-    expect found[index].candidates == world.drivers[index]
+    if busy.has(minute_of(line)) or found[index].gap is not none { continue }
+    expect Set.of(found[index].candidates) == world.drivers[index]
   }
 }
 
@@ -88,7 +86,7 @@ test "a detach keeps its client a candidate when the attach is lost" (seed: u64)
   for lost, line in world.log {
     if not line.contains(" attach ") or world.lone_attaches.has(lost) { continue }
     found = answers(world.log[..lost] + world.log[lost + 1..])
-    for index, drivers in world.drivers { expect found[index].candidates.has_all(named(drivers)) }
+    for index, drivers in world.drivers { expect has_candidates(found[index], drivers) }
   }
 }
 
@@ -119,7 +117,7 @@ test "copies of parts of a log change no answer, wherever they're given" (seed: 
     lines => lines.join("\n")
   )
   rng.shuffle(edit files)
-  expect authors_in_files(files.map(file => file[..])) == authors_in(whole)
+  expect answers_in_files(files.map(file => file[..])) == answers_in(whole)
 }
 
 test "the pieces of a rotated log give the same answers in either order" (seed: u64) {
@@ -128,7 +126,7 @@ test "the pieces of a rotated log give the same answers in either order" (seed: 
   var rng = random.new(seed)
   cut = rng.below(log.size)
   (older, newer) = (log[..cut].join("\n"), log[cut..].join("\n"))
-  expect authors_in_files([newer, older]) == authors_in_files([older, newer])
+  expect answers_in_files([newer, older]) == answers_in_files([older, newer])
 }
 
 // A file for each kind of record, except that an end is in the same file as its start.
@@ -166,7 +164,7 @@ test "logs that are split by kind hide nobody, wherever they stop" (seed: u64) {
       continue
     }
 
-    for index, answer in answers_from(split_by_kind(world.log[..stop]).map(file => file[..])) {
+    for index, answer in answers_in_files(split_by_kind(world.log[..stop]).map(file => file[..])) {
       expect hides_nobody(answer, world.drivers[index])
     }
   }
