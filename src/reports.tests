@@ -7,7 +7,7 @@ import ./sample { evidence_of_files, minute, scope_of }
 import ./scopes { Scope }
 import ./text_report
 import ./windows { Window }
-import ./world { World, nobody, stranger }
+import ./world { Habits, World, nobody, stranger }
 
 const cast: List<Text> = ["Ann", "Bob", "Cy", "backup"]
 
@@ -73,7 +73,8 @@ fn listed_in(report: Str) -> List<Text> {
 }
 
 test "both reports list each action once, with its true verdict and author" (seed: u64) {
-  world = World.after(seed, steps: 200, steps_per_minute: 1, is_tidy: each(true, false))
+  habits = Habits { is_untidy: each(false, true) }
+  world = World.after(seed, steps: 200, steps_per_minute: 1, habits)
   half = world.log.count(line => line.cut(' ').0.to_int() is some(at) and at < 100)
   evidence = evidence_of_files([world.log[..half].join("\n"), world.log.join("\n")])
   has_scope = each(false, true)

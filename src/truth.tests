@@ -15,21 +15,21 @@ fn hides_nobody(answer: Answer, drivers: Set<Text>) -> Bool {
   answer.gap is not none or (has_candidates(answer, drivers) and not drivers.has(stranger))
 }
 
-fn each_habit() -> Habits {
-  Habits { attaches_twice: each(false, true), detaches_late: each(false, true) }
+const untidy = Habits { is_untidy: true }
+
+fn tidy_and_untidy() -> Habits { Habits { is_untidy: each(false, true) } }
+
+// Adds each way of attaching and detaching to those habits.
+fn with_each_way_of_attaching(habits: Habits) -> Habits {
+  Habits { ..habits, attaches_twice: each(false, true), detaches_late: each(false, true) }
 }
 
 test "with whole logs and exact times, the candidates are just those who could have acted" (
   seed: u64,
 ) {
   set_time_limit(120s)
-  world = World.after(
-    seed,
-    steps: 200,
-    steps_per_minute: 1,
-    is_tidy: each(true, false),
-    habits: each_habit(),
-  )
+  habits = with_each_way_of_attaching(tidy_and_untidy())
+  world = World.after(seed, steps: 200, steps_per_minute: 1, habits)
   found = answers(world.log)
   expect found.size == world.drivers.size
   for index, drivers in world.drivers {
@@ -40,13 +40,8 @@ test "with whole logs and exact times, the candidates are just those who could h
 
 test "when many records have the same time, nobody who could have acted is left out" (seed: u64) {
   set_time_limit(120s)
-  world = World.after(
-    seed,
-    steps: 200,
-    steps_per_minute: each(2, 5, 40),
-    is_tidy: each(true, false),
-    habits: each_habit(),
-  )
+  habits = with_each_way_of_attaching(tidy_and_untidy())
+  world = World.after(seed, steps: 200, steps_per_minute: each(2, 5, 40), habits)
   found = answers(world.log)
   expect found.size == world.drivers.size
   for index, drivers in world.drivers {
@@ -60,7 +55,8 @@ fn minute_of(line: Str) -> Str { line.cut(' ').0 }
 // A link is live all through the minute in which it begins or ends, so only the others are exact.
 test "a tie at one time never makes a wrong answer at another look sure" (seed: u64) {
   set_time_limit(120s)
-  world = World.in_bursts(seed, bursts: 6, steps_per_minute: each(10, 20, 40), habits: each_habit())
+  habits = with_each_way_of_attaching(untidy)
+  world = World.in_bursts(seed, bursts: 6, steps_per_minute: each(10, 20, 40), habits)
   busy = Set.of(world.log.filter(line => not line.contains(" action ")).map(minute_of))
   found = answers(world.log)
   for index, line in world.log.filter(line => line.contains(" action ")) {
@@ -72,7 +68,8 @@ test "a tie at one time never makes a wrong answer at another look sure" (seed: 
 // Nothing can show a lost attach if its detach wasn't logged either, and README.md says so.
 test "whichever record is lost, nobody who could have acted is left out without a gap" (seed: u64) {
   set_time_limit(120s)
-  world = World.after(seed, steps: 60, steps_per_minute: each(1, 3, 10), is_tidy: each(true, false))
+  habits = tidy_and_untidy()
+  world = World.after(seed, steps: 60, steps_per_minute: each(1, 3, 10), habits)
   for lost, line in world.log {
     if line.contains(" action ") or world.lone_attaches.has(lost) { continue }
     found = answers(world.log[..lost] + world.log[lost + 1..])
@@ -82,7 +79,7 @@ test "whichever record is lost, nobody who could have acted is left out without 
 
 test "a detach keeps its client a candidate when the attach is lost" (seed: u64) {
   set_time_limit(120s)
-  world = World.after(seed, steps: 200, steps_per_minute: each(1, 5), is_tidy: false)
+  world = World.after(seed, steps: 200, steps_per_minute: each(1, 5), habits: untidy)
   for lost, line in world.log {
     if not line.contains(" attach ") or world.lone_attaches.has(lost) { continue }
     found = answers(world.log[..lost] + world.log[lost + 1..])
@@ -94,7 +91,8 @@ test "a detach keeps its client a candidate when the attach is lost" (seed: u64)
 // lost attach is the one exception, since nothing but its detach shows that it happened.
 test "a lost record hides nobody even if the logs stop soon after it" (seed: u64) {
   set_time_limit(120s)
-  world = World.after(seed, steps: 80, steps_per_minute: each(1, 5, 20), is_tidy: each(true, false))
+  habits = tidy_and_untidy()
+  world = World.after(seed, steps: 80, steps_per_minute: each(1, 5, 20), habits)
   for lost, line in world.log {
     if line.contains(" action ") or line.contains(" attach ") { continue }
     rest = world.log[lost + 1..].filter(later => minute_of(later) == minute_of(line))
@@ -107,7 +105,7 @@ test "a lost record hides nobody even if the logs stop soon after it" (seed: u64
 test "copies of parts of a log change no answer, wherever they're given" (seed: u64) {
   set_time_limit(120s)
   var rng = random.new(seed)
-  var log = copy World.after(seed, steps: 100, steps_per_minute: each(5, 20), is_tidy: false).log
+  var log = copy World.after(seed, steps: 100, steps_per_minute: each(5, 20), habits: untidy).log
   _ = log.remove(rng.below(log.size))
 
   whole = log.join("\n")
@@ -122,7 +120,7 @@ test "copies of parts of a log change no answer, wherever they're given" (seed: 
 
 test "the pieces of a rotated log give the same answers in either order" (seed: u64) {
   set_time_limit(120s)
-  log = World.after(seed, steps: 100, steps_per_minute: each(5, 20), is_tidy: false).log
+  log = World.after(seed, steps: 100, steps_per_minute: each(5, 20), habits: untidy).log
   var rng = random.new(seed)
   cut = rng.below(log.size)
   (older, newer) = (log[..cut].join("\n"), log[cut..].join("\n"))
@@ -158,7 +156,7 @@ fn split_by_kind(log: [Text]) -> List<Text> {
 
 test "logs that are split by kind hide nobody, wherever they stop" (seed: u64) {
   set_time_limit(120s)
-  world = World.in_bursts(seed, bursts: 6, steps_per_minute: each(40, 60))
+  world = World.in_bursts(seed, bursts: 6, steps_per_minute: each(40, 60), habits: untidy)
   for stop in 1..=world.log.size {
     if world.log.get(stop) is some(next) and minute_of(next) == minute_of(world.log[stop - 1]) {
       continue
@@ -201,7 +199,8 @@ test "a lost end hides nobody even if the logs begin just before it" (seed: u64)
 
 test "a terminal whose start is lost hides nobody, however long it's left running" (seed: u64) {
   set_time_limit(120s)
-  world = World.in_bursts(seed, bursts: 10, steps_per_minute: each(10, 30), habits: each_habit())
+  habits = with_each_way_of_attaching(untidy)
+  world = World.in_bursts(seed, bursts: 10, steps_per_minute: each(10, 30), habits)
   for lost, line in world.log {
     if not line.contains(" terminal session=") { continue }
     for index, answer in answers(world.log[..lost] + world.log[lost + 1..]) {

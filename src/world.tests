@@ -17,6 +17,7 @@ pub const nobody = "nobody"
 
 // What a world does besides the usual.
 pub data Habits {
+  is_untidy: Bool = false,  // A client may hang up with no detach, and a host may crash.
   attaches_twice: Bool = false,  // A client may open a terminal that it already has open.
   detaches_late: Bool = false,  // A detach that an end causes is logged at the close of its minute.
 }
@@ -24,7 +25,6 @@ pub data Habits {
 pub type World {
   rng: random.Rng,
   steps_per_minute: Int,
-  is_tidy: Bool,  // If not, a client may hang up with no detach, and a host may crash.
   habits: Habits,
   step_count: Int = 0,
   shells: List<Shell> = [],
@@ -39,10 +39,9 @@ pub fn World.after(
   seed: u64,
   steps: Int,
   steps_per_minute: Int,
-  is_tidy: Bool = true,
   habits: Habits = Habits {},
 ) -> World {
-  var world = World { rng: random.new(seed), steps_per_minute, is_tidy, habits }
+  var world = World { rng: random.new(seed), steps_per_minute, habits }
   for _ in 0..steps { world.step() }
 
   world.step_count += steps_per_minute
@@ -52,13 +51,8 @@ pub fn World.after(
 
 // The logs just stop, with whatever is running left open. After each busy minute comes a quiet one,
 // in which nothing changes and each terminal runs a command.
-pub fn World.in_bursts(
-  seed: u64,
-  bursts: Int,
-  steps_per_minute: Int,
-  habits: Habits = Habits {},
-) -> World {
-  var world = World { rng: random.new(seed), steps_per_minute, is_tidy: false, habits }
+pub fn World.in_bursts(seed: u64, bursts: Int, steps_per_minute: Int, habits: Habits) -> World {
+  var world = World { rng: random.new(seed), steps_per_minute, habits }
   for _ in 0..bursts {
     for _ in 0..steps_per_minute - 1 { world.step() }
 
@@ -87,7 +81,7 @@ fn World.step(edit self) {
     14..=16 => @close(chosen, hangs_up: @rng.below(4) > 0)
     17..=19 => @act(chosen)
     20 if @rng.below(4) == 0 => @open(here, :terminal([]), "terminal")
-    21 if not @is_tidy and @rng.below(4) == 0 => @crash(host)
+    21 if @habits.is_untidy and @rng.below(4) == 0 => @crash(host)
     else => @act_in_each_terminal()
   }
 }
@@ -196,7 +190,7 @@ fn World.set_attached(edit self, client: Size, terminal: Size, is_attached: Bool
 // Unless it hangs up, whatever the shell opened is left running.
 fn World.close(edit self, index: Size, hangs_up: Bool) {
   if not @shells[index].is_open { return }
-  @shut(index, logs_detaches: @is_tidy or @rng.below(2) == 0)
+  @shut(index, logs_detaches: not @habits.is_untidy or @rng.below(2) == 0)
   @write(@shells[index].host, "end session={@shells[index].id}")
   if @shells[index].feed is :hop(from, route) { @write(@shells[from].host, "disconnect {route}") }
 
