@@ -12,13 +12,29 @@ import time
 SCALE = int(sys.argv[1]) if len(sys.argv) > 1 else 1
 ROUTE = "from=10.0.0.1:40000 to=10.0.0.2:22"
 
+# By their titles in the report's summary, in its order.
+VERDICTS = {
+    "Outside an approved window": "outside_window",
+    "Outside its job's scope": "outside_scope",
+    "More than one candidate": "several_candidates",
+    "Author unknown": "unknown_author",
+    "Approved": "approved",
+    "Scheduled jobs": "scheduled",
+}
+
 
 def stamp(second):
     return time.strftime("%Y-%m-%dT%H:%M:%SZ", time.gmtime(1_767_225_600 + second))
 
 
-def check(name, records, windows, expected, scope=None):
-    """`expected` has the count of each verdict. `scope` has rows for admin on db."""
+def summary_of(report):
+    """Each verdict in the report's summary, with its count."""
+    rows = [line.split(":") for line in report.split("\n\n", 1)[0].splitlines()[1:]]
+    return [(VERDICTS[title.strip()], int(count.replace(",", ""))) for title, count in rows]
+
+
+def check(name, records, windows, scope=None, **expected):
+    """`expected` has the count of each verdict that occurs. `scope` has rows for admin on db."""
     with open("log", "w") as log:
         log.writelines(f"{stamp(second)} {text}\n" for second, text in records)
     with open("windows.csv", "w") as file:
@@ -35,11 +51,12 @@ def check(name, records, windows, expected, scope=None):
     began = time.time()
     run = subprocess.run(command, capture_output=True, text=True)
     print(f"{name}: {time.time() - began:.1f} s, {len(run.stdout):,} bytes")
-    assert run.returncode == (1 if any(expected[:-2]) else 0), run.stderr
-    summary = run.stdout.split("\n\n", 1)[0].splitlines()[1:]
-    counts = [int(line.split()[-1].replace(",", "")) for line in summary]
-    assert counts == expected, counts
-    assert len(re.findall(r"^  \* ", run.stdout, re.MULTILINE)) == sum(expected)
+    needs_attention = any(verdict not in ("approved", "scheduled") for verdict in expected)
+    assert run.returncode == (1 if needs_attention else 0), run.stderr
+    listed = [verdict for verdict in VERDICTS.values() if scope is not None or verdict != "outside_scope"]
+    summary = summary_of(run.stdout)
+    assert summary == [(verdict, expected.get(verdict, 0)) for verdict in listed], summary
+    assert len(re.findall(r"^  \* ", run.stdout, re.MULTILINE)) == sum(expected.values())
     return run.stdout
 
 
@@ -130,26 +147,28 @@ write_site({"Ann": {"accounts": ["ann"]}, "Bob": {"accounts": ["bob"]}})
 
 count = 6_000 * SCALE
 anns_windows = [("Ann", visit * 100, visit * 100 + 200) for visit in range(0, count, 2)]
-check("visits", visits(count), anns_windows, [count * 5, 0, 0, count * 5, 0])
-check("nested switches", nested_switches(50_000 * SCALE), [("Ann", 0, 9)], [0, 0, 0, 1, 0])
-check("diamonds", diamonds(100), [("Ann", 0, 9)], [0, 0, 0, 1, 0])
-check("closed ring", ring(50_000 * SCALE, False), [("Ann", 0, 9)], [0, 0, 1, 0, 0])
-check("open ring", ring(50_000 * SCALE, True), [("Ann", 0, 9)], [0, 0, 0, 1, 0])
-check("panes", panes(200_000 * SCALE), [("Ann", 0, 9)], [0, 1, 0, 1, 0])
+check("visits", visits(count), anns_windows, outside_window=count * 5, approved=count * 5)
+check("nested switches", nested_switches(50_000 * SCALE), [("Ann", 0, 9)], approved=1)
+check("diamonds", diamonds(100), [("Ann", 0, 9)], approved=1)
+check("closed ring", ring(50_000 * SCALE, False), [("Ann", 0, 9)], unknown_author=1)
+check("open ring", ring(50_000 * SCALE, True), [("Ann", 0, 9)], approved=1)
+check("panes", panes(200_000 * SCALE), [("Ann", 0, 9)], several_candidates=1, approved=1)
 
 # Each of 5,000 jobs has four rows, which allow four of a visit's ten steps.
 count = 10_000 * SCALE
 anns_windows = [("Ann", visit * 100, visit * 100 + 200) for visit in range(0, count, 2)]
 patterns = ["step0", "s<word>p1", "<words>2", "<word>ep3"]
 scope = [(f"J{start}", pattern) for _, start, _ in anns_windows for pattern in patterns]
-report = check("many jobs", visits(count), anns_windows, [count * 5, count * 3, 0, 0, count * 2, 0], scope)
+report = check("many jobs", visits(count), anns_windows, scope,
+               outside_window=count * 5, outside_scope=count * 3, approved=count * 2)
 assert report.count("\n  Allowed 4 actions\n") == len(anns_windows)
 
 for piece in ["<word>", "<words>a", "<words>" + "a" * 2_500]:
-    check("long commands", long_commands(), [("Ann", 0, 9)], [0, 1, 0, 0, 1, 0], [("J0", piece * 20)])
+    check("long commands", long_commands(), [("Ann", 0, 9)], [("J0", piece * 20)], outside_scope=1, approved=1)
 
 # Of every three addresses, one is Ann's, one has an owner with no other, and one is nobody's.
 count = 20_000 * SCALE
 people = {f"P{number}": {"addresses": [address(3 * number + 1)]} for number in range(count)}
 write_site({"Ann": {"addresses": [address(3 * number) for number in range(count)]}, **people})
-check("many addresses", direct_sign_ins(3 * count), [("Ann", 0, 3 * count)], [count, 0, count, count, 0])
+check("many addresses", direct_sign_ins(3 * count), [("Ann", 0, 3 * count)],
+      outside_window=count, unknown_author=count, approved=count)
