@@ -1,12 +1,13 @@
 // Follows an action back through the links that were live when it ran.
 part lemmas/chains
 
+import ./finding_terms {
+  Way, goes_to, is_complete, is_faithful, is_in, is_sound, is_supported, is_way, is_whole,
+  leads_on_to, leads_to_someone, names,
+}
+import ./link_terms { was_live }
 import ./links { Action, Author, Gap, Link, LinkId }
 import ./loops
-import ./terms {
-  Way, goes_to, is_complete, is_faithful, is_in, is_sound, is_supported, is_way, is_whole,
-  leads_on_to, leads_to_someone, names, was_live,
-}
 
 // `supports` is the position of the earlier step that leads back to this one. It's none for the
 // action's own session.

@@ -1,8 +1,8 @@
 // Decides what each action amounts to, given who was behind it and what was approved.
 import ./chains { Attribution }
+import ./finding_terms { allows, approves, is_authors_job, is_faithful, is_in_scope, is_only_by }
 import ./links { Action, Link }
 import ./scopes { Job, Scope }
-import ./terms { allows, approves, is_authors_job, is_faithful, is_in_scope, is_only_by }
 import ./windows { Window }
 
 // In the order that a report shows them.

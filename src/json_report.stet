@@ -2,10 +2,10 @@
 import json { Json }
 import ./audit { Audit }
 import ./chains { Step }
+import ./finding_terms { is_only_by }
 import ./findings { Finding, Verdict }
 import ./links { Gap }
 import ./scopes { Scope }
-import ./terms { is_only_by }
 import ./wording
 
 data ActionJson {

@@ -2,7 +2,6 @@
 // claims are about.
 import ./links { Link, LinkId, Name }
 import ./records { Record }
-import ./terms { was_live }
 
 pub spec fn name_of(link: Link) -> Name? {
   match link.kind {
@@ -11,6 +10,10 @@ pub spec fn name_of(link: Link) -> Name? {
     :connection(route) | :unknown_connection(route) => Name.port(link.host, route)
     :attachment(_) => none
   }
+}
+
+pub spec fn was_live(all: [Link], id: LinkId, at: Moment) -> Bool {
+  id < all.size and not (at < all[id].start) and not (all[id].end is some(end) and end.at < at)
 }
 
 pub spec fn has_ended_by(link: Link, at: Moment) -> Bool { link.end is some(end) and end.at <= at }

@@ -2,10 +2,11 @@
 part lemmas/loops
 
 import ./chains { Step }
-import ./links { Action, Author, Link, LinkId }
-import ./terms {
-  Way, goes_to, is_complete, is_in, is_sound, is_way, leads_on_to, leads_to_someone, was_live,
+import ./finding_terms {
+  Way, goes_to, is_complete, is_in, is_sound, is_way, leads_on_to, leads_to_someone,
 }
+import ./link_terms { was_live }
+import ./links { Action, Author, Link, LinkId }
 
 // Works forward from the links that are known to lead to someone, and sees whether any are left.
 pub fn all_lead_to_someone(all: [Link], action: Action, chain: [Step]) -> Bool {

@@ -6,12 +6,12 @@ import io
 import system
 import ./audit { Audit }
 import ./evidence_terms { are_links_of, is_action_of, is_privileged }
+import ./finding_promises
 import ./findings
 import ./json_report
 import ./linking
 import ./log_terms { are_equally_precise }
 import ./logs
-import ./promises
 import ./record_promises
 import ./records { Record }
 import ./scopes { Scope }

@@ -8,15 +8,15 @@ import ./evidence_terms {
   are_links_of, has_origin, heeds_counts, is_by, is_carrier, leads_to_attachments,
   stays_on_its_host,
 }
+import ./finding_terms { is_in, is_whole, names }
 import ./findings { judge }
-import ./link_terms { ends, is_assumed, name_freed_by, name_of, name_taken_by, starts }
+import ./link_terms { ends, is_assumed, name_freed_by, name_of, name_taken_by, starts, was_live }
 import ./linking { link }
 import ./links { Action, Link, LinkId }
 import ./log_terms { is_in_order }
 import ./records { Record, Route }
 import ./scopes { Scope }
 import ./site { Site }
-import ./terms { is_in, is_whole, names, was_live }
 import ./windows { Window }
 
 // The record shows that the link was over: its id or its port was given up or given out again, or

@@ -1,11 +1,11 @@
 // What each job was approved to run.
 import csv
 import ./csv_files
+import ./finding_terms { describes }
 import ./links { Action }
 import ./patterns
 import ./records { Source }
 import ./site { Site }
-import ./terms { describes }
 import ./windows { Window }
 
 // In the order that a report shows them.

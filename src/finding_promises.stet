@@ -1,11 +1,13 @@
-// The harms that must never happen. They're stated about any way that keystrokes could have taken,
-// and not about the chain that the program builds.
+// The harms that must never happen to a finding, whatever the links are. They're stated about any
+// way that keystrokes could have taken, and not about the chain that the program builds.
 import ./chains { Step, chain_names_whom_it_leads_to, way_is_in_chain }
+import ./finding_terms {
+  is_authors_job, is_only_by, is_sound, is_way, is_whole, leads_on_to, names,
+}
 import ./findings { judge }
 import ./links { Action, Author, Link, LinkId }
 import ./pattern_terms { covers, fills }
 import ./scopes { Scope }
-import ./terms { is_authors_job, is_only_by, is_sound, is_way, is_whole, leads_on_to, names }
 import ./windows { Window }
 
 // A way back from the action's session.

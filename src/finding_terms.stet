@@ -1,13 +1,11 @@
-// The terms that the claims are stated in. They call none of the code that the claims are about.
+// The terms that the claims about a finding are stated in: its chain, its verdict and the scope's
+// rows that allowed it. They call none of the code that the claims are about.
 import ./chains { Attribution, Step }
+import ./link_terms { was_live }
 import ./links { Action, Author, Link, LinkId }
 import ./pattern_terms { covers }
 import ./scopes { Job, Row, Scope }
 import ./windows { Window }
-
-pub spec fn was_live(all: [Link], id: LinkId, at: Moment) -> Bool {
-  id < all.size and not (at < all[id].start) and not (all[id].end is some(end) and end.at < at)
-}
 
 pub spec fn is_in(chain: [Step], id: LinkId) -> Bool {
   any step in chain { step.link == id }
