@@ -77,7 +77,7 @@ pub spec fn is_detach_at(record: Record, link: Link, at: Moment) -> Bool {
 }
 
 // A record made the attachment, and it lasts until a detach ends it or its client has gone. Only a
-// detach at its start can have put it in doubt.
+// detach at its start can have given it the gap `maybe_detached`.
 pub spec fn is_attachment(all: [Link], history: [Record], terminal: LinkId, link: Link) -> Bool {
   (any record in history { is_made_by(all, record, terminal, link) })
     and (link.gap != :maybe_detached
@@ -142,25 +142,25 @@ pub spec fn takes_detach(all: [Link], detach: Record, link: Link) -> Bool {
 // A stretch of time, over which one client id's attaches to one terminal id are counted.
 pub data Stay { host: Text, client: Text, terminal: Text, from: Moment, to: Moment }
 
-pub spec fn is_attach_in(stay: Stay, record: Record) -> Bool {
+pub spec fn is_attach_record_in(stay: Stay, record: Record) -> Bool {
   record.host == stay.host
     and record.event == :attach(stay.client, stay.terminal)
     and stay.from <= record.at <= stay.to
 }
 
 // A detach at the very end doesn't count, since a link is live at its end.
-pub spec fn is_detach_in(stay: Stay, record: Record) -> Bool {
+pub spec fn is_detach_record_in(stay: Stay, record: Record) -> Bool {
   record.host == stay.host
     and record.event == :detach(stay.client, stay.terminal)
     and stay.from <= record.at < stay.to
 }
 
 pub spec fn attach_count(history: [Record], stay: Stay) -> Int {
-  history.count(record => is_attach_in(stay, record))
+  history.count(record => is_attach_record_in(stay, record))
 }
 
 pub spec fn detach_count(history: [Record], stay: Stay) -> Int {
-  history.count(record => is_detach_in(stay, record))
+  history.count(record => is_detach_record_in(stay, record))
 }
 
 // The link held that id all through the stay.
@@ -178,6 +178,7 @@ pub spec fn begins_in(stay: Stay, link: Link) -> Bool {
     and stay.from <= link.start <= stay.to
 }
 
-pub spec fn is_detached_in(stay: Stay, link: Link) -> Bool {
+// A detach also ended it during the stay, and not at the very end.
+pub spec fn begins_and_detaches_in(stay: Stay, link: Link) -> Bool {
   begins_in(stay, link) and link.end is some(end) and end.is_logged and end.at < stay.to
 }

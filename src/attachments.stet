@@ -4,8 +4,8 @@ part lemmas/attachments
 
 import ./attachment_terms {
   Stay, attach_count, begins_in, detach_count, holds_through, is_about, is_at_terminal,
-  is_attach_in, is_attachment, is_client_gone, is_detach_at, is_detach_in, is_detached_in,
-  is_made_by, may_be_taken, outlives, stands_for, takes_detach,
+  is_attach_record_in, is_attachment, is_client_gone, is_detach_at, is_detach_record_in,
+  begins_and_detaches_in, is_made_by, may_be_taken, outlives, stands_for, takes_detach,
 }
 import ./holders { Holders }
 import ./link_terms { are_holders, held_at, is_assumed, is_up_to, name_of }
@@ -29,9 +29,17 @@ type Attachments {
 }
   claim lists_open(@open, @all)
 
+// The terms that begin with `list_` are about the list that's found here. Once that's been joined
+// to the other links, those in evidence_terms.stet that begin with `terminal_` follow from them.
+
 // At that terminal, an attachment stands for the record. One outlives a detach only if that ends
 // another.
-pub spec fn heeds(all: [Link], found: [Attachment], record: Record, terminal: LinkId) -> Bool {
+pub spec fn list_shows_record_at(
+  all: [Link],
+  found: [Attachment],
+  record: Record,
+  terminal: LinkId,
+) -> Bool {
   (may_be_taken(all, record, terminal) or any each in found {
     each.terminal == terminal and stands_for(all, record, each.link)
   })
@@ -43,17 +51,23 @@ pub spec fn heeds(all: [Link], found: [Attachment], record: Record, terminal: Li
       })
 }
 
+pub spec fn list_shows_record_everywhere(all: [Link], found: [Attachment], record: Record) -> Bool {
+  every terminal in 0..all.size {
+    if is_at_terminal(all, record, terminal) { list_shows_record_at(all, found, record, terminal) }
+  }
+}
+
 pub spec fn begun_count(found: [Attachment], terminal: LinkId, stay: Stay) -> Int {
   found.count(each => each.terminal == terminal and begins_in(stay, each.link))
 }
 
 pub spec fn detached_count(found: [Attachment], terminal: LinkId, stay: Stay) -> Int {
-  found.count(each => each.terminal == terminal and is_detached_in(stay, each.link))
+  found.count(each => each.terminal == terminal and begins_and_detaches_in(stay, each.link))
 }
 
 // Each attach begins one attachment at a terminal that has the id, and each detach ends at most
 // one.
-pub spec fn agree_in_number(all: [Link], history: [Record], found: [Attachment]) -> Bool {
+pub spec fn list_matches_counts(all: [Link], history: [Record], found: [Attachment]) -> Bool {
   every terminal in 0..all.size {
     every stay: Stay {
       detached_count(found, terminal, stay) <= detach_count(history, stay)
@@ -66,27 +80,23 @@ pub spec fn agree_in_number(all: [Link], history: [Record], found: [Attachment])
   }
 }
 
-pub spec fn heeds_everywhere(all: [Link], found: [Attachment], record: Record) -> Bool {
-  every terminal in 0..all.size {
-    if is_at_terminal(all, record, terminal) { heeds(all, found, record, terminal) }
-  }
-}
-
 pub fn find(held: Holders, history: [Record]) -> List<Attachment> {
   proved require is_in_order(history)
 
   claim are_attachments(held.links, history, result)
-  claim every record in history { heeds_everywhere(held.links, result, record) }
-  claim agree_in_number(held.links, history, result)
+  claim every record in history { list_shows_record_everywhere(held.links, result, record) }
+  claim list_matches_counts(held.links, history, result)
 
   var found = Attachments {}
   for index, record in history {
     // The records come in order of time, so a later one never undoes what an earlier one did.
-    invariant every done in history[..index] { heeds_everywhere(held.links, found.all, done) }
+    invariant every done in history[..index] {
+      list_shows_record_everywhere(held.links, found.all, done)
+    }
 
     spec before = found.all
     found.add_record(held, record, proof_only(history))
-    proof one_more_agrees(held.links, history[..index], record, before, found.all)
+    proof one_more_matches_counts(held.links, history[..index], record, before, found.all)
   }
 
   var all = take found.all
@@ -121,8 +131,8 @@ fn Attachments.add_record(
     and are_by(@last_detaches, record.at)
 
   claim are_attachments(held.links, history, @all) and are_up_to(@all, record.at)
-  claim keeps_heeding(held.links, record.at, old @all, @all)
-  claim heeds_everywhere(held.links, @all, record)
+  claim list_keeps_showing(held.links, record.at, old @all, @all)
+  claim list_shows_record_everywhere(held.links, @all, record)
   claim are_logged(held.links, history, @spare_detaches) and are_by(@last_detaches, record.at)
   claim every terminal: LinkId {
     counts_record(record, is_at_terminal(held.links, record, terminal), terminal, old @all, @all)
@@ -135,8 +145,11 @@ fn Attachments.add_record(
   var is_taken = false
   for index, terminal in terminals {
     invariant are_attachments(held.links, history, @all) and are_up_to(@all, record.at)
-    invariant keeps_heeding(held.links, record.at, old @all, @all)
-    invariant every done in terminals[..index] { heeds(held.links, @all, record, done) }
+    invariant list_keeps_showing(held.links, record.at, old @all, @all)
+    invariant every done in terminals[..index] {
+      list_shows_record_at(held.links, @all, record, done)
+    }
+
     invariant are_logged(held.links, history, @spare_detaches) and are_by(@last_detaches, record.at)
     invariant every other: LinkId {
       counts_record(record, terminals[..index].has(other), other, old @all, @all)
@@ -181,7 +194,7 @@ fn Attachments.attach(edit self, held: Holders, record: Record, take new: Attach
   proved require is_ready(held.links, record, @all, new) and record.event is :attach(..)
 
   claim is_step(held.links, record, old @all, @all)
-  claim heeds(held.links, @all, record, (old new).terminal)
+  claim list_shows_record_at(held.links, @all, record, (old new).terminal)
   claim every other: LinkId {
     counts_record(record, other == (old new).terminal, other, old @all, @all)
   }
@@ -228,7 +241,7 @@ fn Attachments.detach(edit self, held: Holders, record: Record, take new: Attach
 
   claim are_by(@last_detaches, record.at)
   claim is_step(held.links, record, old @all, @all)
-  claim heeds(held.links, @all, record, (old new).terminal)
+  claim list_shows_record_at(held.links, @all, record, (old new).terminal)
   claim every other: LinkId {
     counts_record(record, other == (old new).terminal, other, old @all, @all)
   }

@@ -2,7 +2,7 @@
 // none of the code that the claims are about.
 import ./attachment_terms {
   Stay, attach_count, begins_in, detach_count, holds_through, is_at_terminal, is_attachment,
-  is_detached_in, may_be_taken, outlives, stands_for, takes_detach,
+  begins_and_detaches_in, may_be_taken, outlives, stands_for, takes_detach,
 }
 import ./link_terms {
   are_holders, comes_from, ends_after_start, held_at, is_assumed, shows, take_turns,
@@ -117,7 +117,7 @@ pub spec fn is_sole_carrier(all: [Link], before: Int, connection: LinkId) -> Boo
 
 // One of the terminal's attachments stands for the record. One outlives a detach only if that ends
 // another.
-pub spec fn heeds_record(all: [Link], terminal: LinkId, record: Record) -> Bool {
+pub spec fn terminal_shows_record(all: [Link], terminal: LinkId, record: Record) -> Bool {
   terminal < all.size
     and (may_be_taken(all, record, terminal)
       or any id in all[terminal].upstream { id < all.size and stands_for(all, record, all[id]) })
@@ -128,12 +128,17 @@ pub spec fn heeds_record(all: [Link], terminal: LinkId, record: Record) -> Bool 
 }
 
 // With more attaches than detaches, an attachment remains. It takes two attaches to make two.
-pub spec fn heeds_counts(all: [Link], history: [Record], terminal: LinkId, stay: Stay) -> Bool {
+pub spec fn terminal_matches_counts(
+  all: [Link],
+  history: [Record],
+  terminal: LinkId,
+  stay: Stay,
+) -> Bool {
   terminal < all.size
     and (if holds_through(all, terminal, stay.terminal, stay)
         and attach_count(history, stay) > detach_count(history, stay) {
           any id in all[terminal].upstream {
-            id < all.size and begins_in(stay, all[id]) and not is_detached_in(stay, all[id])
+            id < all.size and begins_in(stay, all[id]) and not begins_and_detaches_in(stay, all[id])
           }
         })
     and every one in all[terminal].upstream {
@@ -145,16 +150,16 @@ pub spec fn heeds_counts(all: [Link], history: [Record], terminal: LinkId, stay:
     }
 }
 
-// The terminal leads only to its own attachments, and they heed each attach and each detach.
+// The terminal leads only to its own attachments, and they show each attach and each detach.
 pub spec fn leads_to_attachments(all: [Link], history: [Record], terminal: LinkId) -> Bool {
   terminal < all.size
     and (every id in all[terminal].upstream {
       id < all.size and is_attachment(all, history, terminal, all[id])
     })
     and (every record in history {
-      if is_at_terminal(all, record, terminal) { heeds_record(all, terminal, record) }
+      if is_at_terminal(all, record, terminal) { terminal_shows_record(all, terminal, record) }
     })
-    and every stay: Stay { heeds_counts(all, history, terminal, stay) }
+    and every stay: Stay { terminal_matches_counts(all, history, terminal, stay) }
 }
 
 pub spec fn are_links_of(history: [Record], known: Site, all: [Link]) -> Bool {

@@ -5,7 +5,7 @@ import ./attachment_terms {
   is_attachment, outlives, takes_detach,
 }
 import ./evidence_terms {
-  are_links_of, has_origin, heeds_counts, is_by, is_carrier, leads_to_attachments,
+  are_links_of, has_origin, terminal_matches_counts, is_by, is_carrier, leads_to_attachments,
   stays_on_its_host,
 }
 import ./finding_terms { is_in, is_whole, names }
@@ -166,7 +166,7 @@ pub proof fn nobody_at_a_terminal_is_overlooked(
         and holds_through(evidence.links, terminal, stay.terminal, stay)
         and evidence.links[terminal].kind is :terminal {
       prove leads_to_attachments(evidence.links, history, terminal)
-      prove heeds_counts(evidence.links, history, terminal, stay)
+      prove terminal_matches_counts(evidence.links, history, terminal, stay)
       prove any behind in evidence.links[terminal].upstream {
         was_live(evidence.links, behind, action.at) and evidence.links[behind].upstream.has(client)
       }

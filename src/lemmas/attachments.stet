@@ -93,7 +93,7 @@ spec fn with_end(each: Attachment, end: Ending?) -> Attachment {
   Attachment { ..each, link: Link { ..each.link, end } }
 }
 
-spec fn with_doubt(each: Attachment) -> Attachment {
+spec fn with_maybe_detached(each: Attachment) -> Attachment {
   Attachment { ..each, link: Link { ..each.link, gap: :maybe_detached } }
 }
 
@@ -101,10 +101,11 @@ spec fn is_open_for(pair: Pair, each: Attachment) -> Bool {
   each.pair() == pair and each.link.end is none and each.link.gap != :start_not_logged
 }
 
-// Some of the pair's open attachments are put in doubt.
+// Some of the pair's open attachments are given the gap `maybe_detached`.
 spec fn are_marked(pair: Pair, before: [Attachment], after: [Attachment]) -> Bool {
   before.size == after.size and every position, each in before {
-    after[position] == each or (is_open_for(pair, each) and after[position] == with_doubt(each))
+    after[position] == each
+      or (is_open_for(pair, each) and after[position] == with_maybe_detached(each))
   }
 }
 
@@ -124,7 +125,7 @@ spec fn are_left(
   }
 }
 
-// Some of the pair's open attachments are ended by the detach, or put in doubt by it.
+// Some of the pair's open attachments are ended by the detach, or marked `maybe_detached`.
 spec fn are_detached(
   pair: Pair,
   detach: Record,
@@ -144,12 +145,13 @@ spec fn are_detached(
       or (is_open_for(pair, was)
         and (each.link.end is none or each.link.end == ending)
         and (each == with_end(was, each.link.end)
-          or (each == with_end(with_doubt(was), each.link.end) and was.link.start == detach.at)))
+          or (each == with_end(with_maybe_detached(was), each.link.end)
+            and was.link.start == detach.at)))
   }
 }
 
-// All that one record may do at a terminal: end attachments that are open, put those that began at
-// its own time in doubt, and add one.
+// All that one record may do at a terminal: end attachments that are open, mark those that began at
+// its own time `maybe_detached`, and add one.
 spec fn is_step(all: [Link], record: Record, before: [Attachment], after: [Attachment]) -> Bool {
   before.size <= after.size and every position, each in after {
     is_up_to(each.link, record.at)
@@ -160,7 +162,7 @@ spec fn is_step(all: [Link], record: Record, before: [Attachment], after: [Attac
             and was.link.gap != :start_not_logged
             and may_end_at(all, record, each.link)
             and (each == with_end(was, each.link.end)
-              or (each == with_end(with_doubt(was), each.link.end)
+              or (each == with_end(with_maybe_detached(was), each.link.end)
                 and is_detach_at(record, was.link, was.link.start))))
       } else {
         is_made_by(all, record, each.terminal, each.link) and may_end_at(all, record, each.link)
@@ -187,32 +189,38 @@ spec fn counts_record(
 ) -> Bool {
   every stay: Stay {
     begun_count(after, terminal, stay)
-        == begun_count(before, terminal, stay) + Int(applies and is_attach_in(stay, record))
+        == begun_count(before, terminal, stay) + Int(applies and is_attach_record_in(stay, record))
       and detached_count(after, terminal, stay)
-        <= detached_count(before, terminal, stay) + Int(applies and is_detach_in(stay, record))
+        <= detached_count(before, terminal, stay)
+          + Int(applies and is_detach_record_in(stay, record))
   }
 }
 
-proof fn one_more_agrees(
+proof fn one_more_matches_counts(
   all: [Link],
   done: [Record],
   record: Record,
   before: [Attachment],
   after: [Attachment],
 ) {
-  require agree_in_number(all, done, before)
+  require list_matches_counts(all, done, before)
   require every terminal: LinkId {
     counts_record(record, is_at_terminal(all, record, terminal), terminal, before, after)
   }
 
-  claim agree_in_number(all, done + [record], after)
+  claim list_matches_counts(all, done + [record], after)
 }
 
-spec fn keeps_heeding(all: [Link], now: Moment, before: [Attachment], after: [Attachment]) -> Bool {
+spec fn list_keeps_showing(
+  all: [Link],
+  now: Moment,
+  before: [Attachment],
+  after: [Attachment],
+) -> Bool {
   every record: Record {
     every terminal in 0..all.size {
-      if record.at <= now and heeds(all, before, record, terminal) {
-        heeds(all, after, record, terminal)
+      if record.at <= now and list_shows_record_at(all, before, record, terminal) {
+        list_shows_record_at(all, after, record, terminal)
       }
     }
   }
@@ -229,7 +237,7 @@ proof fn step_keeps_all(
   require are_attachments(all, history, before)
   require every each in after[before.size..] { is_explained(history, each.link) }
 
-  claim are_attachments(all, history, after) and keeps_heeding(all, record.at, before, after)
+  claim are_attachments(all, history, after) and list_keeps_showing(all, record.at, before, after)
 }
 
 // The attachment is unchanged, or its unlogged end is brought forward to that of its clients.
@@ -249,10 +257,10 @@ proof fn trimming_keeps_all(
   after: [Attachment],
 ) {
   require are_attachments(all, history, before), before.size == after.size
-  require every record in history { heeds_everywhere(all, before, record) }
-  require agree_in_number(all, history, before)
+  require every record in history { list_shows_record_everywhere(all, before, record) }
+  require list_matches_counts(all, history, before)
   require every position in 0..after.size { is_trimmed(all, before[position], after[position]) }
 
-  claim are_attachments(all, history, after) and agree_in_number(all, history, after)
-  claim every record in history { heeds_everywhere(all, after, record) }
+  claim are_attachments(all, history, after) and list_matches_counts(all, history, after)
+  claim every record in history { list_shows_record_everywhere(all, after, record) }
 }

@@ -159,8 +159,11 @@ proof fn terminal_has_its_attachments(
 ) {
   require traced.size == held.size, is_built_on(held, all), is_joined(traced, attached, all)
   require attachments.are_attachments(held, history, attached)
-  require every record in history { attachments.heeds_everywhere(held, attached, record) }
-  require attachments.agree_in_number(held, history, attached)
+  require every record in history {
+    attachments.list_shows_record_everywhere(held, attached, record)
+  }
+
+  require attachments.list_matches_counts(held, history, attached)
   require terminal < traced.size, traced[terminal].kind is :terminal
 
   claim leads_to_attachments(all, history, terminal)
@@ -200,8 +203,11 @@ proof fn joining_keeps_all(
   require every id, link in held { comes_from(history, held, id) and ends_after_start(link) }
   require every record in history { shows(held, record) }
   require attachments.are_attachments(held, history, attached)
-  require every record in history { attachments.heeds_everywhere(held, attached, record) }
-  require attachments.agree_in_number(held, history, attached)
+  require every record in history {
+    attachments.list_shows_record_everywhere(held, attached, record)
+  }
+
+  require attachments.list_matches_counts(held, history, attached)
   require is_traced(held, known, traced), is_joined(traced, attached, all)
   require all.size <= Size.max_items()
 
