@@ -76,12 +76,15 @@ pub spec fn is_detach_at(record: Record, link: Link, at: Moment) -> Bool {
   record.event is :detach(..) and is_about(record, link) and record.at == at
 }
 
-// A record made the attachment, and it lasts until a detach ends it or its client has gone. Only a
-// detach at its start can have given it the gap `maybe_detached`.
+// Only a detach at the attachment's start can have given it the gap `maybe_detached`.
+pub spec fn has_detach_if_marked(history: [Record], link: Link) -> Bool {
+  link.gap != :maybe_detached or any record in history { is_detach_at(record, link, link.start) }
+}
+
+// A record made the attachment, and it lasts until a detach ends it or its client has gone.
 pub spec fn is_attachment(all: [Link], history: [Record], terminal: LinkId, link: Link) -> Bool {
   (any record in history { is_made_by(all, record, terminal, link) })
-    and (link.gap != :maybe_detached
-      or any record in history { is_detach_at(record, link, link.start) })
+    and has_detach_if_marked(history, link)
     and (link.end is not some(end)
       or if end.is_logged {
         any record in history { is_detach_at(record, link, end.at) }

@@ -3,9 +3,10 @@
 part lemmas/attachments
 
 import ./attachment_terms {
-  Stay, attach_count, begins_in, detach_count, holds_through, is_about, is_at_terminal,
-  is_attach_record_in, is_attachment, is_client_gone, is_detach_at, is_detach_record_in,
-  begins_and_detaches_in, is_made_by, may_be_taken, outlives, stands_for, takes_detach,
+  Stay, attach_count, begins_in, detach_count, has_detach_if_marked, holds_through, is_about,
+  is_at_terminal, is_attach_record_in, is_attachment, is_client_gone, is_detach_at,
+  is_detach_record_in, begins_and_detaches_in, is_made_by, may_be_taken, outlives, stands_for,
+  takes_detach,
 }
 import ./holders { Holders }
 import ./link_terms { are_holders, held_at, is_assumed, is_up_to, name_of }
@@ -15,17 +16,19 @@ import ./records { Record }
 
 pub data Attachment { terminal: LinkId, link: Link }
 
-// A terminal, and a client's id.
-type Pair = (LinkId, Text)
+// A terminal, and the id of a session that may attach to it.
+data Pair { terminal: LinkId, client: Text }
 
-fn Attachment.pair(self) -> Pair { (@terminal, @link.session) }
+fn Attachment.pair(self) -> Pair { Pair { terminal: @terminal, client: @link.session } }
+
+// For each pair and time, the files with a detach that may have had nothing to end.
+type SpareDetaches = Map<(Pair, Moment), Set<Text>>
 
 type Attachments {
   all: List<Attachment> = [],
   open: Map<Pair, Deque<Size>> = Map(),  // the positions of those with no end, oldest first
   last_detaches: Map<Pair, Moment> = Map(),
-  // for each time, the files with a detach that may have had nothing to end
-  spare_detaches: Map<(Pair, Moment), Set<Text>> = Map(),
+  spare_detaches: SpareDetaches = Map(),
 }
   claim lists_open(@open, @all)
 
@@ -162,8 +165,8 @@ fn Attachments.add_record(
       @attach(held, record, Attachment { terminal, link })
     } else if is_taken {
       prove may_be_taken(held.links, record, terminal)
-      @mark_maybe_detached((terminal, client), from: 0)
-      @note_spare((terminal, client), record)
+      @mark_maybe_detached(Pair { terminal, client }, from: 0)
+      @note_spare(Pair { terminal, client }, record)
     } else {
       is_taken = @detach(held, record, Attachment { terminal, link })
     }
@@ -290,7 +293,7 @@ fn Attachments.end_next(edit self, pair: Pair, detach: Record, since: Moment) ->
 
   claim are_detached(pair, detach, since, old @all, @all)
   claim every other: LinkId {
-    counts_record(detach, other == pair.0, other, old @all, @all)
+    counts_record(detach, other == pair.terminal, other, old @all, @all)
   }
 
   claim adds_at_most(old @spare_detaches, @spare_detaches, pair, detach.at)

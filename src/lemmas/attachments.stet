@@ -22,13 +22,13 @@ spec fn lists_open(open: Map<Pair, Deque<Size>>, found: [Attachment]) -> Bool {
 }
 
 // Each spare detach is in the logs.
-spec fn are_logged(all: [Link], history: [Record], spares: Map<(Pair, Moment), Set<Text>>) -> Bool {
-  every key, _ in spares {
+spec fn are_logged(all: [Link], history: [Record], spares: SpareDetaches) -> Bool {
+  every (pair, at), _ in spares {
     any record in history {
       record.event is :detach(client, _)
-        and client == key.0.1
-        and record.at == key.1
-        and is_at_terminal(all, record, key.0.0)
+        and client == pair.client
+        and record.at == at
+        and is_at_terminal(all, record, pair.terminal)
     }
   }
 }
@@ -37,17 +37,8 @@ spec fn are_by(times: Map<Pair, Moment>, now: Moment) -> Bool {
   every _, time in times { time <= now }
 }
 
-spec fn adds_at_most(
-  before: Map<(Pair, Moment), Set<Text>>,
-  after: Map<(Pair, Moment), Set<Text>>,
-  pair: Pair,
-  at: Moment,
-) -> Bool {
+spec fn adds_at_most(before: SpareDetaches, after: SpareDetaches, pair: Pair, at: Moment) -> Bool {
   every key, _ in after { before.has(key) or key == (pair, at) }
-}
-
-spec fn is_explained(history: [Record], link: Link) -> Bool {
-  link.gap != :maybe_detached or any record in history { is_detach_at(record, link, link.start) }
 }
 
 spec fn are_up_to(found: [Attachment], at: Moment) -> Bool {
@@ -235,7 +226,7 @@ proof fn step_keeps_all(
 ) {
   require history.has(record), is_step(all, record, before, after)
   require are_attachments(all, history, before)
-  require every each in after[before.size..] { is_explained(history, each.link) }
+  require every each in after[before.size..] { has_detach_if_marked(history, each.link) }
 
   claim are_attachments(all, history, after) and list_keeps_showing(all, record.at, before, after)
 }
