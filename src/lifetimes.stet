@@ -1,15 +1,15 @@
-// Finds when each session and connection began and ended.
+// Finds when each session and connection began and ended. Where the records show a holder whose
+// start wasn't logged, one of the functions with `assume` in its name adds a stand-in for them.
 part lemmas/lifetimes
 
 import time
 import ./holders { Holders }
 import ./link_terms {
-  comes_from, ends, is_assumed, is_ended_by, is_up_to, name_freed_by, name_of, name_taken_by, shows,
-  starts,
+  comes_from, ends, is_assumed, is_ended_by, is_up_to, name_freed_by, name_taken_by, shows, starts,
 }
 import ./log_terms { is_in_order }
 import ./links { Ending, Kind, Link, Name }
-import ./records { Event, Record }
+import ./records { Event, Record, Source }
 import ./strays { Strays }
 
 pub fn find(history: [Record]) -> Holders {
@@ -73,7 +73,7 @@ fn add_instant(
     invariant every done in instant[..index] { shows(held.links, done) }
 
     spec before = held.links
-    assume_stray(edit held, record, unheld)
+    assume_holder_if_used_before_start(edit held, record, unheld)
     proof step_makes_progress(history, record, earlier, before, held.links)
     spec between = held.links
     add(edit held, record)
@@ -83,14 +83,14 @@ fn add_instant(
   for record in instant {
     spec before = held.links
     if record.event is :end(id) {
-      assume_survivor(edit held, record, id)
+      assume_holder_after_unclear_end(edit held, record, id)
     } else {
-      assume_holder(edit held, record)
+      assume_holder_if_used_after_end(edit held, record)
     }
 
     proof step_makes_progress(history, record, earlier, before, held.links)
     spec between = held.links
-    assume_terminal(edit held, record)
+    assume_terminal_if_attach_finds_none(edit held, record)
     proof step_makes_progress(history, record, earlier, between, held.links)
   }
 }
@@ -114,16 +114,10 @@ fn add(edit held: Holders, record: Record) {
     :switch(id, parent, account) => open_session(edit held, record, id, :switch(parent, account))
     :scheduled(id, job) => open_session(edit held, record, id, :scheduled(job))
     :terminal(id) => open_session(edit held, record, id, :terminal)
-    :end(id) => {
-      unknown = Link.new(record, id, :unknown_session)
-      end_holder(edit held, record, :session(record.host, id), unknown)
-    }
+    :end(id) => end_or_assume_holder(edit held, record, :session(record.host, id))
     :connect(id, route) =>
       held.open(:port(record.host, route), Link.new(record, id, :connection(route)))
-    :disconnect(route) => {
-      unknown = Link.new(record, "", :unknown_connection(route))
-      end_holder(edit held, record, :port(record.host, route), unknown)
-    }
+    :disconnect(route) => end_or_assume_holder(edit held, record, :port(record.host, route))
     :attach(_, _) | :detach(_, _) | :action(_, _, _) | :boot => {}
   }
 }
@@ -138,26 +132,34 @@ fn open_session(edit held: Holders, record: Record, id: Str, take kind: Kind) {
   held.open(:session(record.host, id), Link.new(record, id, kind))
 }
 
+// Someone unknown, who held the name from `since` on. The report cites `shown_by` for them.
+fn stand_in(name: Name, since: Moment, take shown_by: Source) -> Link {
+  (:session(host, _) | :port(host, _)) = name
+  (session, kind) = match name {
+    :session(_, id) => (id[..], Kind.unknown_session)
+    :port(_, route) => ("", Kind.unknown_connection(route))
+  }
+
+  Link { host, session, kind, start: since, source: shown_by, gap: :start_not_logged }
+}
+
 // An end with no start shows that someone unknown held the name. Without a link for them, their
 // work could pass to a holder who came just before or after, at a time that's logged as the same.
-fn end_holder(edit held: Holders, record: Record, name: Name, take unknown: Link) {
+fn end_or_assume_holder(edit held: Holders, record: Record, name: Name) {
   proved require are_up_to(held.links, record.at)
-  proved require name_freed_by(record) == name and name_of(unknown) == name
-  proved require unknown.kind is :unknown_session | :unknown_connection(_)
+  proved require name_freed_by(record) == name
 
   claim is_step(record, (old held).links, held.links) and shows(held.links, record)
 
   if held.close(name, Ending.logged(record)) { return }
 
-  unknown.start = held.last_ending(name)?.at else min(Moment.from_ms(time.min_millis), record.at)
-  unknown.end = Ending.logged(record)
-  unknown.gap = :start_not_logged
-  held.open(name, unknown)
+  since = held.last_ending(name)?.at else min(Moment.from_ms(time.min_millis), record.at)
+  held.open(name, Link { ..stand_in(name, since, record.source), end: Ending.logged(record) })
 }
 
 // Separate logs don't show what came first within one time. So if a holder got no end of its own,
 // the id's last end may have been meant for it, and then one that has just begun is still live.
-fn assume_survivor(edit held: Holders, end: Record, id: Str) {
+fn assume_holder_after_unclear_end(edit held: Holders, end: Record, id: Str) {
   proved require are_up_to(held.links, end.at)
 
   claim is_step(end, (old held).links, held.links)
@@ -171,13 +173,11 @@ fn assume_survivor(edit held: Holders, end: Record, id: Str) {
     held.links[holder].start == end.at and not end.is_written_after(held.links[holder].source)
   })
 
-  if lacks_an_end and is_order_unknown {
-    held.open(name, Link { ..Link.new(end, id, :unknown_session), gap: :start_not_logged })
-  }
+  if lacks_an_end and is_order_unknown { held.open(name, stand_in(name, end.at, end.source)) }
 }
 
 // An id that's used after its end shows an unknown holder too, even if the logs stop before theirs.
-fn assume_holder(edit held: Holders, use: Record) {
+fn assume_holder_if_used_after_end(edit held: Holders, use: Record) {
   proved require are_up_to(held.links, use.at)
 
   claim is_step(use, (old held).links, held.links)
@@ -186,8 +186,36 @@ fn assume_holder(edit held: Holders, use: Record) {
   name: Name = :session(use.host, id)
   end = held.last_ending(name) else return
   if end.at < use.at or use.is_written_after(end.source) {
-    unknown = Link.new(use, id, :unknown_session)
-    held.open(name, Link { ..unknown, start: end.at, gap: :start_not_logged })
+    held.open(name, stand_in(name, end.at, use.source))
+  }
+}
+
+// Whoever used an id before its first start may have held it until that very moment.
+fn assume_holder_if_used_before_start(edit held: Holders, start: Record, unheld: Strays) {
+  proved require are_up_to(held.links, start.at)
+
+  claim is_step(start, (old held).links, held.links)
+
+  (:sign_in(id, _) | :switch(id, _, _) | :scheduled(id, _) | :terminal(id)) =
+    start.event else return
+  first_use = unheld.first_use(start.host, id) else return
+  name: Name = :session(start.host, id)
+  if held.last_begun(name, start.at) is none {
+    held.open(name, stand_in(name, start.at, first_use))
+  }
+}
+
+// A terminal may have been left running since before the logs begin. Those who attach to it are
+// candidates, but there's no telling who else was still there.
+fn assume_terminal_if_attach_finds_none(edit held: Holders, record: Record) {
+  proved require are_up_to(held.links, record.at)
+
+  claim is_step(record, (old held).links, held.links)
+
+  :attach(_, id) = record.event else return
+  name: Name = :session(record.host, id)
+  if held.terminals_at(name, record.at).is_empty() {
+    held.open(name, Link { ..stand_in(name, record.at, record.source), kind: :terminal })
   }
 }
 
@@ -202,44 +230,11 @@ fn note_strays(edit unheld: Strays, held: Holders, instant: [Record]) {
   }
 }
 
-// Whoever used an id before its first start may have held it until that very moment.
-fn assume_stray(edit held: Holders, start: Record, unheld: Strays) {
-  proved require are_up_to(held.links, start.at)
-
-  claim is_step(start, (old held).links, held.links)
-
-  (:sign_in(id, _) | :switch(id, _, _) | :scheduled(id, _) | :terminal(id)) =
-    start.event else return
-  source = unheld.first_use(start.host, id) else return
-  name: Name = :session(start.host, id)
-  if held.last_begun(name, start.at) is none {
-    held.open(name, Link {
-      ..Link.new(start, id, :unknown_session),
-      source,
-      gap: :start_not_logged,
-    })
-  }
-}
-
 // A detach isn't a use, since it's often logged after its client's end.
 fn session_used_by(event: Event) -> Str? {
   match event {
     :switch(_, id, _) | :connect(id, _) | :attach(id, _) | :action(id, _, _) => id[..]
     :sign_in(..) | :scheduled(..) | :terminal(_) | :end(_) | :disconnect(_) | :detach(..) | :boot =>
       none
-  }
-}
-
-// A terminal may have been left running since before the logs begin. Those who attach to it are
-// candidates, but there's no telling who else was still there.
-fn assume_terminal(edit held: Holders, record: Record) {
-  proved require are_up_to(held.links, record.at)
-
-  claim is_step(record, (old held).links, held.links)
-
-  :attach(_, id) = record.event else return
-  name: Name = :session(record.host, id)
-  if held.terminals_at(name, record.at).is_empty() {
-    held.open(name, Link { ..Link.new(record, id, :terminal), gap: :start_not_logged })
   }
 }
