@@ -10,7 +10,7 @@ import ./link_terms {
 import ./log_terms { is_in_order }
 import ./links { Ending, Kind, Link, Name }
 import ./records { Event, Record, Source }
-import ./strays { Strays }
+import ./early_uses { EarlyUses }
 
 pub fn find(history: [Record]) -> Holders {
   proved require is_in_order(history)
@@ -18,7 +18,7 @@ pub fn find(history: [Record]) -> Holders {
   claim every id in 0..result.links.size { comes_from(history, result.links, id) }
   claim every record in history { shows(result.links, record) }
 
-  var held = Holders.new(), unheld = Strays.new()
+  var held = Holders.new(), early_uses = EarlyUses.new()
   instants = history.chunks_by(record => record.at)
   proof chunks_are_instants(history)
   for index, instant in instants {
@@ -35,8 +35,8 @@ pub fn find(history: [Record]) -> Holders {
       }
     }
 
-    add_instant(edit held, instant, unheld, proof_only(history))
-    note_strays(edit unheld, held, instant)
+    add_instant(edit held, instant, early_uses, proof_only(history))
+    note_early_uses(edit early_uses, held, instant)
   }
 
   held
@@ -47,7 +47,7 @@ pub fn find(history: [Record]) -> Holders {
 fn add_instant(
   edit held: Holders,
   instant: [Record],
-  unheld: Strays,
+  early_uses: EarlyUses,
   history: ProofOnly<List<Record>>,
 ) {
   proved require instant.size > 0
@@ -73,7 +73,7 @@ fn add_instant(
     invariant every done in instant[..index] { shows(held.links, done) }
 
     spec before = held.links
-    assume_holder_if_used_before_start(edit held, record, unheld)
+    assume_holder_if_used_before_start(edit held, record, early_uses)
     proof step_makes_progress(history, record, earlier, before, held.links)
     spec between = held.links
     add(edit held, record)
@@ -191,14 +191,14 @@ fn assume_holder_if_used_after_end(edit held: Holders, use: Record) {
 }
 
 // Whoever used an id before its first start may have held it until that very moment.
-fn assume_holder_if_used_before_start(edit held: Holders, start: Record, unheld: Strays) {
+fn assume_holder_if_used_before_start(edit held: Holders, start: Record, early_uses: EarlyUses) {
   proved require are_up_to(held.links, start.at)
 
   claim is_step(start, (old held).links, held.links)
 
   (:sign_in(id, _) | :switch(id, _, _) | :scheduled(id, _) | :terminal(id)) =
     start.event else return
-  first_use = unheld.first_use(start.host, id) else return
+  first_use = early_uses.first_use(start.host, id) else return
   name: Name = :session(start.host, id)
   if held.last_begun(name, start.at) is none {
     held.open(name, stand_in(name, start.at, first_use))
@@ -219,14 +219,14 @@ fn assume_terminal_if_attach_finds_none(edit held: Holders, record: Record) {
   }
 }
 
-fn note_strays(edit unheld: Strays, held: Holders, instant: [Record]) {
+fn note_early_uses(edit early_uses: EarlyUses, held: Holders, instant: [Record]) {
   for record in instant {
-    if record.event is :boot { unheld.forget(record.host) }
+    if record.event is :boot { early_uses.forget(record.host) }
   }
 
   for use in instant {
     id = session_used_by(use.event) else continue
-    if held.last_begun(:session(use.host, id), use.at) is none { unheld.add(use, id) }
+    if held.last_begun(:session(use.host, id), use.at) is none { early_uses.add(use, id) }
   }
 }
 
