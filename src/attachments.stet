@@ -227,12 +227,22 @@ fn Attachments.attach(edit self, held: Holders, record: Record, take new: Attach
 
 // An attachment often has no detach if its terminal is killed. So one that's wrongly given to the
 // id's next terminal would last as long as its client does.
-fn may_be_for_earlier_terminal(held: Holders, attach: Record, id: LinkId) -> Bool {
+fn may_be_for_earlier_terminal(held: Holders, attach: Record, terminal: LinkId) -> Bool {
+  not attach.is_written_after(held.links[terminal].source)
+    and takes_id_from(
+      held,
+      terminal,
+      attach.at,
+      earlier => earlier.kind is :terminal | :unknown_session,
+    )
+}
+
+// The terminal's id passes to it at that very time, from a holder that `is_meant`.
+fn takes_id_from(held: Holders, id: LinkId, at: Moment, is_meant: fn(Link) -> Bool) -> Bool {
   terminal = held.links[id]
-  if attach.is_written_after(terminal.source) { return false }
-  held.live_at(:session(terminal.host, terminal.session), attach.at).any(other => {
-    other < id and held.links[other].kind is :terminal | :unknown_session
-  })
+  terminal.start == at
+    and held.live_at(:session(terminal.host, terminal.session), at)
+      .any(other => other < id and is_meant(held.links[other]))
 }
 
 // A detach with no attach still shows that someone was there, perhaps all along. `new` is added to
@@ -276,13 +286,10 @@ fn Attachments.detach(edit self, held: Holders, record: Record, take new: Attach
   was_attached
 }
 
-// The terminal starts at that time, and takes its id from a holder whose start wasn't logged.
-// Anyone may have been attached to that one, so a detach at that time may be from there.
-fn replaces_unseen_terminal(held: Holders, id: LinkId, at: Moment) -> Bool {
-  terminal = held.links[id]
-  if terminal.start != at or terminal.gap == :start_not_logged { return false }
-  held.live_at(:session(terminal.host, terminal.session), at)
-    .any(other => { other < id and held.links[other].gap == :start_not_logged })
+// Anyone may have been attached to a holder whose start wasn't logged.
+fn replaces_unseen_terminal(held: Holders, terminal: LinkId, at: Moment) -> Bool {
+  held.links[terminal].gap != :start_not_logged
+    and takes_id_from(held, terminal, at, earlier => earlier.gap == :start_not_logged)
 }
 
 // Ends one of the pair's attachments, if any is open. Returns whether it's known to be the
@@ -412,7 +419,7 @@ fn may_be_same_client(held: Holders, link: Link, client: Link) -> Bool {
   client.kind is :terminal | :unknown_session
     and client.gap == :start_not_logged
     and end_of_client(held, link) is none
-    and held.last_begun(:session(client.host, client.session), client.start - 1us)
+    and held.last_begun_before(:session(client.host, client.session), client.start)
       == link.upstream.max()
 }
 

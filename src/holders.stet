@@ -163,6 +163,12 @@ pub fn Holders.last_begun(self, name: Name, at: Moment) -> LinkId? {
   ids[..ids.partition_point(id => @links[id].start <= at)].last()
 }
 
+// The last link that took the name strictly before that time.
+pub fn Holders.last_begun_before(self, name: Name, at: Moment) -> LinkId? {
+  ids = try @by_name.get(name)
+  ids[..ids.partition_point(id => @links[id].start < at)].last()
+}
+
 // The last terminal among those that had taken the name by that time.
 pub fn Holders.last_terminal(self, name: Name, at: Moment) -> LinkId? {
   claim every id: LinkId { (result == id) == is_last_terminal(@links, id, name, at) }
