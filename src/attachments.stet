@@ -3,10 +3,9 @@
 part lemmas/attachments
 
 import ./attachment_terms {
-  Stay, attach_count, begins_in, detach_count, has_detach_if_marked, holds_through, is_about,
-  is_at_terminal, is_attach_record_in, is_attachment, is_client_gone, is_detach_at,
-  is_detach_record_in, begins_and_detaches_in, is_made_by, may_be_taken, outlives, stands_for,
-  takes_detach,
+  Stay, attach_count, begins_and_detaches_in, begins_in, detach_count, has_detach_if_marked,
+  holds_through, is_about, is_at_terminal, is_attach_record_in, is_attachment, is_client_gone,
+  is_detach_at, is_detach_record_in, is_made_by, may_be_taken, outlives, stands_for, takes_detach,
 }
 import ./holders { Holders }
 import ./link_terms { are_holders, held_at, is_assumed, is_up_to, name_of }
@@ -144,31 +143,26 @@ fn Attachments.add_record(
   (:attach(client, id) | :detach(client, id)) = record.event else return
   terminals = terminals_of(held, record, id)
 
-  // If the id changes hands just then, the detach is the earlier terminal's if it can be.
-  var is_taken = false
-  for index, terminal in terminals {
+  // The first terminal goes last, since whose a detach is depends on what that one had open.
+  for index, terminal in reverse terminals {
     invariant are_attachments(held.links, history, @all) and are_up_to(@all, record.at)
     invariant list_keeps_showing(held.links, record.at, old @all, @all)
-    invariant every done in terminals[..index] {
+    invariant every done in terminals[index..] {
       list_shows_record_at(held.links, @all, record, done)
     }
 
     invariant are_logged(held.links, history, @spare_detaches) and are_by(@last_detaches, record.at)
     invariant every other: LinkId {
-      counts_record(record, terminals[..index].has(other), other, old @all, @all)
+      counts_record(record, terminals[index..].has(other), other, old @all, @all)
     }
 
     spec before = @all
-    link = Link.new(record, client, :attachment(id))
-    prove is_ready(held.links, record, before, Attachment { terminal, link })
+    pair = Pair { terminal, client }
+    prove is_ready(held.links, record, before, pair)
     if record.event is :attach(..) {
-      @attach(held, record, Attachment { terminal, link })
-    } else if is_taken {
-      prove may_be_taken(held.links, record, terminal)
-      @mark_maybe_detached(Pair { terminal, client }, from: 0)
-      @note_spare(Pair { terminal, client }, record)
+      @attach(held, record, pair)
     } else {
-      is_taken = @detach(held, record, Attachment { terminal, link })
+      @detach(held, record, pair, first_terminal: terminals[0])
     }
 
     proof step_keeps_all(held.links, history, record, before, @all)
@@ -193,36 +187,40 @@ fn terminals_of(held: Holders, record: Record, id: Str) -> List<LinkId> {
   if held.last_terminal(name, record.at) is some(last) { [last] } else { [] }
 }
 
-fn Attachments.attach(edit self, held: Holders, record: Record, take new: Attachment) {
-  proved require is_ready(held.links, record, @all, new) and record.event is :attach(..)
+fn new_link(held: Holders, record: Record, pair: Pair) -> Link {
+  Link.new(record, pair.client, :attachment(held.links[pair.terminal].session))
+}
+
+fn Attachments.attach(edit self, held: Holders, record: Record, pair: Pair) {
+  proved require is_ready(held.links, record, @all, pair) and record.event is :attach(..)
 
   claim is_step(held.links, record, old @all, @all)
-  claim list_shows_record_at(held.links, @all, record, (old new).terminal)
+  claim list_shows_record_at(held.links, @all, record, pair.terminal)
   claim every other: LinkId {
-    counts_record(record, other == (old new).terminal, other, old @all, @all)
+    counts_record(record, other == pair.terminal, other, old @all, @all)
   }
 
   claim @all.size == (old @all).size + 1
     and if @all[@all.size - 1].link.gap == :maybe_detached {
-      @spare_detaches.has(((old new).pair(), record.at))
+      @spare_detaches.has((pair, record.at))
     }
 
-  pair = new.pair()
-  new.link.upstream = held.live_at(:session(record.host, new.link.session), record.at)
+  var link = new_link(held, record, pair)
+  link.upstream = held.live_at(:session(record.host, pair.client), record.at)
   if @may_precede_spare(pair, record) {
-    new.link.gap = :maybe_detached
-  } else if new.link.upstream.is_empty() {
-    new.link.gap = :no_parent
-  } else if may_be_for_earlier_terminal(held, record, new.terminal) {
-    new.link.gap = :terminal_reused
+    link.gap = :maybe_detached
+  } else if link.upstream.is_empty() {
+    link.gap = :no_parent
+  } else if may_be_for_earlier_terminal(held, record, pair.terminal) {
+    link.gap = :terminal_reused
   }
 
-  if new.link.upstream.first() is some(client) {
+  if link.upstream.first() is some(client) {
     @end_leftovers(held, pair, client, Ending.unlogged(record.at, record))
   }
 
   @open.get_or_insert(pair, Deque()).push_back(@all.size)
-  @all.push(new)
+  @all.push(Attachment { terminal: pair.terminal, link })
 }
 
 // An attachment often has no detach if its terminal is killed. So one that's wrongly given to the
@@ -245,90 +243,163 @@ fn takes_id_from(held: Holders, id: LinkId, at: Moment, is_meant: fn(Link) -> Bo
       .any(other => other < id and is_meant(held.links[other]))
 }
 
-// A detach with no attach still shows that someone was there, perhaps all along. `new` is added to
-// stand for them, unless the detach ends an attachment that its own client made. Returns whether
-// one was open from before the detach's time.
-fn Attachments.detach(edit self, held: Holders, record: Record, take new: Attachment) -> Bool {
-  proved require is_ready(held.links, record, @all, new) and record.event is :detach(..)
+// Who is detaching from a terminal. `clients` has those who held the id, and only an attachment
+// that's no older than `since` can be their own.
+data Leaver { pair: Pair, clients: List<LinkId>, since: Moment }
+
+fn Leaver.of(held: Holders, detach: Record, pair: Pair) -> Leaver {
+  clients = detaching_clients(held, :session(detach.host, pair.client), detach.at)
+  var since = held.links[pair.terminal].start
+  if clients.first() is some(client) { since = max(since, held.links[client].start) }
+  Leaver { pair, clients, since }
+}
+
+// A detach may be logged just after its client's end, and then it's that of the id's last holder.
+fn detaching_clients(held: Holders, name: Name, at: Moment) -> List<LinkId> {
+  claim every id in result {
+    id < held.links.size and name_of(held.links[id]) == name and held.links[id].start <= at
+  }
+
+  claim every id in 0..held.links.size {
+    if held_at(held.links, id, name, at) {
+      result.size > 0 and result[0] <= id and held_at(held.links, result[0], name, at)
+    }
+  }
+
+  live = held.live_at(name, at)
+  if not live.is_empty() { return live }
+  if held.last_begun(name, at) is some(last) { [last] } else { [] }
+}
+
+// `first_terminal` is the earliest of those that had the terminal's id at the detach's time.
+fn Attachments.detach(
+  edit self,
+  held: Holders,
+  record: Record,
+  pair: Pair,
+  first_terminal: LinkId,
+) {
+  proved require is_ready(held.links, record, @all, pair) and record.event is :detach(..)
+  proved require first_terminal <= pair.terminal
+    and is_at_terminal(held.links, record, first_terminal)
   proved require are_by(@last_detaches, record.at)
 
   claim are_by(@last_detaches, record.at)
   claim is_step(held.links, record, old @all, @all)
-  claim list_shows_record_at(held.links, @all, record, (old new).terminal)
+  claim list_shows_record_at(held.links, @all, record, pair.terminal)
   claim every other: LinkId {
-    counts_record(record, other == (old new).terminal, other, old @all, @all)
+    counts_record(record, other == pair.terminal, other, old @all, @all)
   }
 
   claim every each in @all[(old @all).size..] { each.link.gap == :start_not_logged }
-  claim adds_at_most(old @spare_detaches, @spare_detaches, (old new).pair(), record.at)
+  claim adds_at_most(old @spare_detaches, @spare_detaches, pair, record.at)
 
-  pair = new.pair()
-  clients = detaching_clients(held, :session(record.host, new.link.session), record.at)
-  var since = held.links[new.terminal].start
-  if clients.first() is some(client) {
-    since = max(since, held.links[client].start)
-    @end_leftovers(held, pair, client, Ending.unlogged(since, record))
+  leaver = Leaver.of(held, record, pair)
+  if leaver.clients.first() is some(client) {
+    @end_leftovers(held, pair, client, Ending.unlogged(leaver.since, record))
   }
 
-  was_attached = @oldest(pair) is some(oldest) and @all[oldest].link.start < record.at
-  is_elsewhere = replaces_unseen_terminal(held, new.terminal, record.at)
-  if is_elsewhere { @mark_maybe_detached(pair, from: 0) }
-  if is_elsewhere or not @end_next(pair, record, since) {
-    new.link.start = max(since, @last_detaches.get(pair) else since)
-    new.link.end = Ending.logged(record)
-    new.link.upstream = clients
-    new.link.gap = :start_not_logged
-    @all.push(new)
+  whose = @whose_detach(held, record, leaver, first_terminal)
+  match whose {
+    :this_terminal => @end_next(held, record, leaver)
+    :earlier_terminal => {}
+    :this_or_unseen_terminal => @add_stand_in(held, record, leaver)
+    :same_as_oldest_attach => @end(pair, 0, Ending.logged(record))
+  }
+
+  // The attachments that are left stay, though the detach may have been meant for one of them.
+  if whose is not :this_terminal {
+    @mark_maybe_detached(pair)
     @note_spare(pair, record)
   }
 
   @last_detaches[pair] = record.at
-  was_attached
 }
 
-// Anyone may have been attached to a holder whose start wasn't logged.
+// Whose a detach is, as seen from one terminal. It's that one's own, unless the terminal gets its
+// id at the detach's very time.
+type Whose =
+  | this_terminal
+  | earlier_terminal         // The client was attached there already, so it ends nothing here.
+  | this_or_unseen_terminal  // The earlier one has no logged start, so anyone may have been there.
+  | same_as_oldest_attach    // That may have been to the earlier one, and then so is the detach.
+
+fn Attachments.whose_detach(
+  self,
+  held: Holders,
+  detach: Record,
+  leaver: Leaver,
+  first_terminal: LinkId,
+) -> Whose {
+  terminal = leaver.pair.terminal
+  if terminal != first_terminal and @was_attached(held, leaver, first_terminal, detach.at) {
+    return :earlier_terminal
+  }
+
+  if replaces_unseen_terminal(held, terminal, detach.at) { return :this_or_unseen_terminal }
+
+  oldest = @all[@oldest(leaver.pair) else return :this_terminal].link
+  if oldest.start == detach.at and oldest.gap == :terminal_reused {
+    :same_as_oldest_attach
+  } else {
+    :this_terminal
+  }
+}
+
+// The leaver has an attachment open to that terminal from before that time.
+fn Attachments.was_attached(
+  self,
+  held: Holders,
+  leaver: Leaver,
+  terminal: LinkId,
+  at: Moment,
+) -> Bool {
+  open = @open.get(Pair { terminal, client: leaver.pair.client }) else return false
+  for position in open {
+    link = @all[position].link
+    if leaver.clients.first() is some(client) and is_left_over(held, link, held.links[client]) {
+      continue
+    }
+
+    return link.start < at
+  }
+
+  false
+}
+
 fn replaces_unseen_terminal(held: Holders, terminal: LinkId, at: Moment) -> Bool {
   held.links[terminal].gap != :start_not_logged
     and takes_id_from(held, terminal, at, earlier => earlier.gap == :start_not_logged)
 }
 
-// Ends one of the pair's attachments, if any is open. Returns whether it's known to be the
-// detaching client's own, as it is if it's no older than `since`.
-fn Attachments.end_next(edit self, pair: Pair, detach: Record, since: Moment) -> Bool {
-  proved require detach.event is :detach(..) and are_up_to(@all, detach.at)
-  proved require every each in @all { each.pair() != pair or is_about(detach, each.link) }
+// Ends one of the open attachments. If there's none, or it isn't known to be the leaver's own, a
+// stand-in takes the detach.
+fn Attachments.end_next(edit self, held: Holders, detach: Record, leaver: Leaver) {
+  if @oldest(leaver.pair) is none { return @add_stand_in(held, detach, leaver) }
 
-  claim are_detached(pair, detach, since, old @all, @all)
-  claim every other: LinkId {
-    counts_record(detach, other == pair.terminal, other, old @all, @all)
+  place = @next_to_end(leaver.pair)
+  next = @all[@open[leaver.pair][place]].link
+  if next.start < leaver.since {
+    @end(leaver.pair, place, Ending.unlogged(leaver.since, detach))
+    return @add_stand_in(held, detach, leaver)
   }
 
-  claim adds_at_most(old @spare_detaches, @spare_detaches, pair, detach.at)
-  claim if result {
-    any each in @all {
-      each.pair() == pair
-        and since <= each.link.start
-        and each.link.gap != :start_not_logged
-        and each.link.end == Ending.logged(detach)
-    }
-  } else {
-    (any each in old @all { is_open_for(pair, each) and each.link.start < since })
-      or every each in old @all { not is_open_for(pair, each) }
+  if is_in_doubt(next) { @note_spare(leaver.pair, detach) }
+  @end(leaver.pair, place, Ending.logged(detach))
+}
+
+// A detach with no attach still shows that someone was there, perhaps all along.
+fn Attachments.add_stand_in(edit self, held: Holders, detach: Record, leaver: Leaver) {
+  link = Link {
+    ..new_link(held, detach, leaver.pair),
+    start: max(leaver.since, @last_detaches.get(leaver.pair) else leaver.since),
+    end: Ending.logged(detach),
+    upstream: leaver.clients,
+    gap: :start_not_logged,
   }
 
-  oldest = @all[@oldest(pair) else return false].link
-
-  // That attach may have been to the earlier terminal, and if so the detach is from there too.
-  if oldest.start == detach.at and oldest.gap == :terminal_reused {
-    @mark_maybe_detached(pair, from: 1)
-  }
-
-  place = @next_to_end(pair)
-  next = @all[@open[pair][place]].link
-  is_own = since <= next.start
-  if is_in_doubt(next) { @note_spare(pair, detach) }
-  @end(pair, place, if is_own { Ending.logged(detach) } else { Ending.unlogged(since, detach) })
-  is_own
+  @all.push(Attachment { terminal: leaver.pair.terminal, link })
+  @note_spare(leaver.pair, detach)
 }
 
 fn Attachments.note_spare(edit self, pair: Pair, detach: Record) {
@@ -343,15 +414,14 @@ fn Attachments.may_precede_spare(self, pair: Pair, attach: Record) -> Bool {
 
 fn Attachments.oldest(self, pair: Pair) -> Size? { (try @open.get(pair)).first() }
 
-// The pair's open attachments stay, from that place on, but a detach may have been meant for them.
-fn Attachments.mark_maybe_detached(edit self, pair: Pair, from: Size) {
+fn Attachments.mark_maybe_detached(edit self, pair: Pair) {
   claim are_marked(pair, old @all, @all) and has_same_counts(old @all, @all)
 
   open = @open.get(pair) else return
-  for place in from..open.size {
+  for position in open {
     invariant are_marked(pair, old @all, @all) and has_same_counts(old @all, @all)
 
-    @all[open[place]].link.gap = :maybe_detached
+    @all[position].link.gap = :maybe_detached
   }
 }
 
@@ -371,23 +441,6 @@ fn Attachments.next_to_end(self, pair: Pair) -> Size {
 // It may have ended, or be an earlier terminal's or client's. Each gives later work a gap.
 fn is_in_doubt(link: Link) -> Bool {
   link.gap is some(:maybe_detached | :terminal_reused) or link.upstream.size > 1
-}
-
-// A detach may be logged just after its client's end, and then it's that of the id's last holder.
-fn detaching_clients(held: Holders, name: Name, at: Moment) -> List<LinkId> {
-  claim every id in result {
-    id < held.links.size and name_of(held.links[id]) == name and held.links[id].start <= at
-  }
-
-  claim every id in 0..held.links.size {
-    if held_at(held.links, id, name, at) {
-      result.size > 0 and result[0] <= id and held_at(held.links, result[0], name, at)
-    }
-  }
-
-  live = held.live_at(name, at)
-  if not live.is_empty() { return live }
-  if held.last_begun(name, at) is some(last) { [last] } else { [] }
 }
 
 // Ends the attachments that earlier holders of the client's id left open.

@@ -58,17 +58,13 @@ spec fn is_tied(all: [Link], each: Attachment) -> Bool {
         and are_holders(all, link.upstream, client, link.start)))
 }
 
-// `new` has what the record itself says, and nothing has been looked up for it yet.
-spec fn is_ready(all: [Link], record: Record, found: [Attachment], new: Attachment) -> Bool {
+// The record is the pair's attach or detach, and nothing later has been added yet.
+spec fn is_ready(all: [Link], record: Record, found: [Attachment], pair: Pair) -> Bool {
   are_up_to(found, record.at)
     and (every each in found { is_tied(all, each) })
-    and is_at_terminal(all, record, new.terminal)
-    and is_about(record, new.link)
-    and new.link.start == record.at
-    and new.link.source == record.source
-    and new.link.end is none
-    and new.link.gap is none
-    and new.link.authors.is_empty()
+    and is_at_terminal(all, record, pair.terminal)
+    and record.event is :attach(client, _) | :detach(client, _)
+    and client == pair.client
 }
 
 spec fn may_end_at(all: [Link], record: Record, link: Link) -> Bool {
@@ -113,31 +109,6 @@ spec fn are_left(
       or (is_open_for(pair, each)
         and each.link.start < since
         and after[position] == with_end(each, ending))
-  }
-}
-
-// Some of the pair's open attachments are ended by the detach, or marked `maybe_detached`.
-spec fn are_detached(
-  pair: Pair,
-  detach: Record,
-  since: Moment,
-  before: [Attachment],
-  after: [Attachment],
-) -> Bool {
-  before.size == after.size and every position, was in before {
-    each = after[position]
-    ending = if since <= was.link.start {
-      Ending.logged(detach)
-    } else {
-      Ending.unlogged(since, detach)
-    }
-
-    each == was
-      or (is_open_for(pair, was)
-        and (each.link.end is none or each.link.end == ending)
-        and (each == with_end(was, each.link.end)
-          or (each == with_end(with_maybe_detached(was), each.link.end)
-            and was.link.start == detach.at)))
   }
 }
 
