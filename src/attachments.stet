@@ -248,6 +248,8 @@ fn takes_id_from(held: Holders, id: LinkId, at: Moment, is_meant: fn(Link) -> Bo
 data Leaver { pair: Pair, clients: List<LinkId>, since: Moment }
 
 fn Leaver.of(held: Holders, detach: Record, pair: Pair) -> Leaver {
+  claim result.pair == pair and is_leaver(held.links, detach, result)
+
   clients = detaching_clients(held, :session(detach.host, pair.client), detach.at)
   var since = held.links[pair.terminal].start
   if clients.first() is some(client) { since = max(since, held.links[client].start) }
@@ -285,13 +287,7 @@ fn Attachments.detach(
   proved require are_by(@last_detaches, record.at)
 
   claim are_by(@last_detaches, record.at)
-  claim is_step(held.links, record, old @all, @all)
-  claim list_shows_record_at(held.links, @all, record, pair.terminal)
-  claim every other: LinkId {
-    counts_record(record, other == pair.terminal, other, old @all, @all)
-  }
-
-  claim every each in @all[(old @all).size..] { each.link.gap == :start_not_logged }
+  claim applies_detach(held.links, record, pair.terminal, old @all, @all)
   claim adds_at_most(old @spare_detaches, @spare_detaches, pair, record.at)
 
   leaver = Leaver.of(held, record, pair)
@@ -299,20 +295,31 @@ fn Attachments.detach(
     @end_leftovers(held, pair, client, Ending.unlogged(leaver.since, record))
   }
 
+  spec cleared = @all
+  prove is_ready(held.links, record, cleared, pair)
+  prove is_step(held.links, record, old @all, cleared) and has_same_counts(old @all, cleared)
+  prove has_no_leftovers(held.links, cleared, leaver)
   whose = @whose_detach(held, record, leaver, first_terminal)
   match whose {
     :this_terminal => @end_next(held, record, leaver)
     :earlier_terminal => {}
     :this_or_unseen_terminal => @add_stand_in(held, record, leaver)
-    :same_as_oldest_attach => @end(pair, 0, Ending.logged(record))
+    :same_as_oldest_attach => @end_oldest(held, record, leaver)
   }
+
+  spec applied = @all
+  prove applies_detach(held.links, record, pair.terminal, cleared, applied) by { cases whose }
+  prove adds_at_most(old @spare_detaches, @spare_detaches, pair, record.at) by { cases whose }
 
   // The attachments that are left stay, though the detach may have been meant for one of them.
   if whose is not :this_terminal {
+    prove are_open_since(pair, record.at, applied)
     @mark_maybe_detached(pair)
+    proof marking_keeps_detach(held.links, record, pair, cleared, applied, @all)
     @note_spare(pair, record)
   }
 
+  proof clearing_keeps_detach(held.links, record, pair.terminal, old @all, cleared, @all)
   @last_detaches[pair] = record.at
 }
 
@@ -331,6 +338,14 @@ fn Attachments.whose_detach(
   leaver: Leaver,
   first_terminal: LinkId,
 ) -> Whose {
+  proved require is_ready(held.links, detach, @all, leaver.pair) and detach.event is :detach(..)
+  proved require first_terminal <= leaver.pair.terminal
+    and is_at_terminal(held.links, detach, first_terminal)
+
+  claim result is :this_terminal or are_open_since(leaver.pair, detach.at, @all)
+  claim result is not :earlier_terminal or may_be_taken(held.links, detach, leaver.pair.terminal)
+  claim result is not :same_as_oldest_attach or @oldest(leaver.pair) is not none
+
   terminal = leaver.pair.terminal
   if terminal != first_terminal and @was_attached(held, leaver, first_terminal, detach.at) {
     return :earlier_terminal
@@ -375,6 +390,15 @@ fn replaces_unseen_terminal(held: Holders, terminal: LinkId, at: Moment) -> Bool
 // Ends one of the open attachments. If there's none, or it isn't known to be the leaver's own, a
 // stand-in takes the detach.
 fn Attachments.end_next(edit self, held: Holders, detach: Record, leaver: Leaver) {
+  proved require is_ready(held.links, detach, @all, leaver.pair) and detach.event is :detach(..)
+  proved require is_leaver(held.links, detach, leaver)
+    and has_no_leftovers(held.links, @all, leaver)
+  proved require are_by(@last_detaches, detach.at)
+
+  claim applies_detach(held.links, detach, leaver.pair.terminal, old @all, @all)
+  claim adds_at_most(old @spare_detaches, @spare_detaches, leaver.pair, detach.at)
+  claim identical(@last_detaches, old @last_detaches)
+
   if @oldest(leaver.pair) is none { return @add_stand_in(held, detach, leaver) }
 
   place = @next_to_end(leaver.pair)
@@ -388,8 +412,30 @@ fn Attachments.end_next(edit self, held: Holders, detach: Record, leaver: Leaver
   @end(leaver.pair, place, Ending.logged(detach))
 }
 
+// Ends the oldest of the open attachments, even if it's in doubt.
+fn Attachments.end_oldest(edit self, held: Holders, detach: Record, leaver: Leaver) {
+  proved require is_ready(held.links, detach, @all, leaver.pair) and detach.event is :detach(..)
+  proved require is_leaver(held.links, detach, leaver)
+    and are_open_since(leaver.pair, detach.at, @all)
+  proved require @oldest(leaver.pair) is not none
+
+  claim applies_detach(held.links, detach, leaver.pair.terminal, old @all, @all)
+  claim are_open_since(leaver.pair, detach.at, @all)
+
+  @end(leaver.pair, 0, Ending.logged(detach))
+}
+
 // A detach with no attach still shows that someone was there, perhaps all along.
 fn Attachments.add_stand_in(edit self, held: Holders, detach: Record, leaver: Leaver) {
+  proved require is_ready(held.links, detach, @all, leaver.pair) and detach.event is :detach(..)
+  proved require is_leaver(held.links, detach, leaver) and are_by(@last_detaches, detach.at)
+
+  claim adds_at_most(old @spare_detaches, @spare_detaches, leaver.pair, detach.at)
+  claim if are_open_since(leaver.pair, detach.at, old @all) {
+    applies_detach(held.links, detach, leaver.pair.terminal, old @all, @all)
+      and are_open_since(leaver.pair, detach.at, @all)
+  }
+
   link = Link {
     ..new_link(held, detach, leaver.pair),
     start: max(leaver.since, @last_detaches.get(leaver.pair) else leaver.since),
@@ -403,6 +449,8 @@ fn Attachments.add_stand_in(edit self, held: Holders, detach: Record, leaver: Le
 }
 
 fn Attachments.note_spare(edit self, pair: Pair, detach: Record) {
+  claim adds_at_most(old @spare_detaches, @spare_detaches, pair, detach.at)
+
   @spare_detaches.get_or_insert((pair, detach.at), Set()).add(detach.source.file)
 }
 

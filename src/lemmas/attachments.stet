@@ -158,6 +158,87 @@ spec fn counts_record(
   }
 }
 
+// The leaver's clients have had the detach's id, and the first is the first of any who hold it
+// then.
+spec fn is_leaver(all: [Link], detach: Record, leaver: Leaver) -> Bool {
+  name = Name.session(detach.host, leaver.pair.client)
+  clients = leaver.clients
+  leaver.pair.terminal < all.size
+    and (every id in clients {
+      id < all.size and name_of(all[id]) == name and all[id].start <= detach.at
+    })
+    and (every id in 0..all.size {
+      if held_at(all, id, name, detach.at) {
+        clients.size > 0 and clients[0] <= id and held_at(all, clients[0], name, detach.at)
+      }
+    })
+    and leaver.since
+      == if clients.size > 0 {
+        max(all[leaver.pair.terminal].start, all[clients[0]].start)
+      } else {
+        all[leaver.pair.terminal].start
+      }
+}
+
+// None of the pair's open attachments began before that time.
+spec fn are_open_since(pair: Pair, since: Moment, found: [Attachment]) -> Bool {
+  every each in found {
+    if each.pair() == pair and each.link.end is none { since <= each.link.start }
+  }
+}
+
+spec fn has_no_leftovers(all: [Link], found: [Attachment], leaver: Leaver) -> Bool {
+  leaver.clients.first() is not some(client)
+    or (client < all.size
+      and (is_assumed(all[client]) or are_open_since(leaver.pair, all[client].start, found)))
+}
+
+// The detach has had its effect at that terminal, and has added nothing but a stand-in.
+spec fn applies_detach(
+  all: [Link],
+  detach: Record,
+  terminal: LinkId,
+  before: [Attachment],
+  after: [Attachment],
+) -> Bool {
+  is_step(all, detach, before, after)
+    and list_shows_record_at(all, after, detach, terminal)
+    and (every other: LinkId {
+      counts_record(detach, other == terminal, other, before, after)
+    })
+    and every each in after[before.size..] { each.link.gap == :start_not_logged }
+}
+
+proof fn clearing_keeps_detach(
+  all: [Link],
+  detach: Record,
+  terminal: LinkId,
+  before: [Attachment],
+  cleared: [Attachment],
+  after: [Attachment],
+) {
+  require before.size == cleared.size, is_step(all, detach, before, cleared)
+  require has_same_counts(before, cleared), applies_detach(all, detach, terminal, cleared, after)
+
+  claim applies_detach(all, detach, terminal, before, after)
+}
+
+proof fn marking_keeps_detach(
+  all: [Link],
+  detach: Record,
+  pair: Pair,
+  before: [Attachment],
+  unmarked: [Attachment],
+  after: [Attachment],
+) {
+  require is_ready(all, detach, before, pair), detach.event is :detach(..)
+  require applies_detach(all, detach, pair.terminal, before, unmarked)
+  require are_open_since(pair, detach.at, unmarked)
+  require are_marked(pair, unmarked, after), has_same_counts(unmarked, after)
+
+  claim applies_detach(all, detach, pair.terminal, before, after)
+}
+
 proof fn one_more_matches_counts(
   all: [Link],
   done: [Record],
