@@ -14,16 +14,16 @@ pub fn all_lead_to_someone(all: [Link], action: Action, chain: [Step]) -> Bool {
 
   claim result == every step in chain { leads_to_someone(all, step.link, action.at) }
 
-  var in_doubt = links_in_doubt(all, action, chain)
-  var ahead = links_ahead(all, in_doubt, action.at)
-  var waiting = ahead.keys().filter(id => not in_doubt.has(id))
+  var uncleared = uncleared_links(all, action, chain)
+  var ahead = links_ahead(all, uncleared, action.at)
+  var waiting = ahead.keys().filter(id => not uncleared.has(id))
   while waiting.pop() is some(cleared) {
-    invariant every id in in_doubt {
+    invariant every id in uncleared {
       is_in(chain, id) and id < all.size and all[id].authors.is_empty()
     }
 
     invariant every step in chain {
-      in_doubt.has(step.link) or leads_to_someone(all, step.link, action.at)
+      uncleared.has(step.link) or leads_to_someone(all, step.link, action.at)
     }
 
     invariant every id in waiting { leads_to_someone(all, id, action.at) }
@@ -33,17 +33,17 @@ pub fn all_lead_to_someone(all: [Link], action: Action, chain: [Step]) -> Bool {
       }
     }
 
-    invariant every id in in_doubt {
+    invariant every id in uncleared {
       waiting.has(id) or every behind in all[id].upstream {
         if was_live(all, behind, action.at) {
-          (in_doubt.has(behind) or waiting.has(behind))
+          (uncleared.has(behind) or waiting.has(behind))
             and ahead.get(behind) is some(ids)
             and ids.has(id)
         }
       }
     }
 
-    in_doubt.swap_remove(cleared)
+    uncleared.swap_remove(cleared)
     ids = ahead.swap_remove(cleared) else continue
     prove every id in ids { leads_to_someone(all, id, action.at) } by {
       leads_on(all, id, cleared, action.at)
@@ -52,16 +52,16 @@ pub fn all_lead_to_someone(all: [Link], action: Action, chain: [Step]) -> Bool {
     waiting.append(ids)
   }
 
-  prove every id in in_doubt { not leads_to_someone(all, id, action.at) } by {
-    closed_loop_leads_nowhere(all, in_doubt, id, action.at)
+  prove every id in uncleared { not leads_to_someone(all, id, action.at) } by {
+    closed_loop_leads_nowhere(all, uncleared, id, action.at)
   }
 
-  in_doubt.is_empty()
+  uncleared.is_empty()
 }
 
 // The links that the chain's own branches don't take to anyone. A whole chain has none unless a
 // branch joins an earlier one, so this usually saves a second look at a terminal's attachments.
-fn links_in_doubt(all: [Link], action: Action, chain: [Step]) -> Set<LinkId> {
+fn uncleared_links(all: [Link], action: Action, chain: [Step]) -> Set<LinkId> {
   proved require is_sound(all, action, chain)
 
   claim every id in result {
@@ -73,7 +73,7 @@ fn links_in_doubt(all: [Link], action: Action, chain: [Step]) -> Set<LinkId> {
   }
 
   var is_settled = chain.map(step => not all[step.link].authors.is_empty())
-  var in_doubt = Set<LinkId>()
+  var uncleared = Set<LinkId>()
   prove every step in chain {
     all[step.link].authors.is_empty() or leads_to_someone(all, step.link, action.at)
   } by {
@@ -90,18 +90,18 @@ fn links_in_doubt(all: [Link], action: Action, chain: [Step]) -> Set<LinkId> {
     }
 
     invariant every i in position..chain.size {
-      in_doubt.has(chain[i].link) or leads_to_someone(all, chain[i].link, action.at)
+      uncleared.has(chain[i].link) or leads_to_someone(all, chain[i].link, action.at)
     }
 
     if not is_settled[position] {
-      in_doubt.add(step.link)
+      uncleared.add(step.link)
     } else if step.supports is some(above) {
       proof leads_on(all, chain[above].link, step.link, action.at)
       is_settled[above] = true
     }
   }
 
-  in_doubt
+  uncleared
 }
 
 // For each live link, those of `ids` that it's right behind.
