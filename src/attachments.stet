@@ -412,7 +412,7 @@ fn Attachments.end_next(edit self, held: Holders, detach: Record, leaver: Leaver
   @end(leaver.pair, place, Ending.logged(detach))
 }
 
-// Ends the oldest of the open attachments, even if it's in doubt.
+// Ends the oldest of the open attachments, even if it's in doubt. Only the claims use `held`.
 fn Attachments.end_oldest(edit self, held: Holders, detach: Record, leaver: Leaver) {
   proved require is_ready(held.links, detach, @all, leaver.pair) and detach.event is :detach(..)
   proved require is_leaver(held.links, detach, leaver)

@@ -1,5 +1,6 @@
-// Turns a history of records into links. The first pass finds when each one began and ended, and
-// the second finds what each was opened from. They're separate because records with equal times
+// Turns a history of records into links, in three passes. The first finds when each session and
+// connection began and ended, the second what each was opened from, and the third who was attached
+// to each terminal. The first has to finish before the others, because records with equal times
 // come in any order, so a link may be listed before the one that it leads back to.
 part lemmas/linking
 
@@ -224,8 +225,8 @@ type Carriers {
 }
 
 // A connection carries one sign-in. A second one on the same port came by another connection, even
-// if the first was never seen to close. If two match, it's unknown which was used, so neither is
-// ruled out until they've had two sign-ins.
+// if the first was never seen to close. If several match, it's unknown which was used, so none is
+// ruled out until that same set has had as many sign-ins as it has connections.
 fn Carriers.use(edit self, matching: [LinkId]) -> List<LinkId> {
   claim every id: LinkId {
     result.has(id) == (matching.has(id) and not (old @used).has(id))

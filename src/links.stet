@@ -69,7 +69,7 @@ pub fn Link.is_live(self, at: Moment) -> Bool {
 }
 
 // An action under a shared account. `sessions` has the links that held its session's id at the
-// time. There are two if the id changed hands at that very moment.
+// time. There are several if the id changed hands, once or more, at that very moment.
 pub data Action {
   at: Moment,
   host: Text,

@@ -140,7 +140,11 @@ fn without_repeats(take all: List<Record>) -> List<Record> {
 
   claim is_in_order(result) and counts_each_once(result, old all)
 
-  var history = List<Record>(), tally = Tally { at: Moment.epoch() }, last_kept_from = ""
+  var history = List<Record>(), tally = Tally { at: Moment.epoch() }
+
+  // A repeat can only upset the order if its own file has just had a record kept. Without this
+  // test, each line of a second copy of a log would search and sort the records of its time.
+  var last_kept_from = ""
   for index, record in take all {
     invariant is_in_order(history)
     invariant counts_each_once(history, (old all)[..index])

@@ -22,12 +22,15 @@ import ./windows { Window }
 // Shows who was behind each action under a shared account, and whether it was approved. Exits with
 // 1 if any action needs attention, and with 2 if an input can't be used.
 data Options {
-  site: cli.File,     // the hosts, people and shared accounts, as JSON
-  windows: cli.File,  // the approved maintenance windows, as CSV
-  scope: cli.File?,   // what each job may run, as CSV
-  json: List<Bool>,   // print a line of JSON for each action, in place of the report
-  logs: LogFiles,     // the logs, in any order
+  site: cli.File,        // the hosts, people and shared accounts, as JSON
+  windows: cli.File,     // the approved maintenance windows, as CSV
+  scope: cli.File?,      // what each job may run, as CSV
+  json: RepeatableFlag,  // print a line of JSON for each action, in place of the report
+  logs: LogFiles,        // the logs, in any order
 }
+
+// Options that are given twice are refused, unless they're lists. Repeating a flag does no harm.
+type RepeatableFlag = List<Bool>
 
 type LogFiles = List<cli.File> where it.size > 0
 
@@ -158,7 +161,7 @@ fn main() -> u8 {
     result == if not print_report returned _ { 3 } else if audit.is_all_clear() { 0 } else { 1 }
   }
 
-  // A second --scope would otherwise replace the first. Only a List may be repeated.
+  // A second --scope would otherwise replace the first.
   options = cli.read<Options>("admin-trace", reject_repeats: true) catch e { return cli.report(e) }
   audit = run_audit(options) catch e {
     return io.report(2, "admin-trace: {system.unquoted_line(e.message)}")
