@@ -8,7 +8,7 @@ import ./attachment_terms {
   is_detach_at, is_detach_record_in, is_made_by, may_be_taken, outlives, stands_for, takes_detach,
 }
 import ./holders { Holders }
-import ./link_terms { are_holders, held_at, is_assumed, is_up_to, name_of }
+import ./link_terms { are_holders, held_at, is_assumed, is_up_to, name_of, take_turns }
 import ./links { Ending, Link, LinkId, Name }
 import ./log_terms { is_in_order }
 import ./records { Record }
@@ -290,16 +290,18 @@ fn Attachments.detach(
   claim applies_detach(held.links, record, pair.terminal, old @all, @all)
   claim adds_at_most(old @spare_detaches, @spare_detaches, pair, record.at)
 
+  // Only the first terminal can be older than the detach, so no other has leftovers.
   leaver = Leaver.of(held, record, pair)
   if leaver.clients.first() is some(client) {
-    @end_leftovers(held, pair, client, Ending.unlogged(leaver.since, record))
+    ending = Ending.unlogged(held.links[client].start, record)
+    @end_leftovers(held, Pair { ..pair, terminal: first_terminal }, client, ending)
   }
 
   spec cleared = @all
   prove is_ready(held.links, record, cleared, pair)
   prove is_step(held.links, record, old @all, cleared) and has_same_counts(old @all, cleared)
-  prove has_no_leftovers(held.links, cleared, leaver)
-  whose = @whose_detach(held, record, leaver, first_terminal)
+  proof only_first_has_leftovers(held.links, record, cleared, leaver, first_terminal)
+  whose = @whose_detach(held, record, pair, first_terminal)
   match whose {
     :this_terminal => @end_next(held, record, leaver)
     :earlier_terminal => {}
@@ -335,25 +337,25 @@ fn Attachments.whose_detach(
   self,
   held: Holders,
   detach: Record,
-  leaver: Leaver,
+  pair: Pair,
   first_terminal: LinkId,
 ) -> Whose {
-  proved require is_ready(held.links, detach, @all, leaver.pair) and detach.event is :detach(..)
-  proved require first_terminal <= leaver.pair.terminal
+  proved require is_ready(held.links, detach, @all, pair) and detach.event is :detach(..)
+  proved require first_terminal <= pair.terminal
     and is_at_terminal(held.links, detach, first_terminal)
 
-  claim result is :this_terminal or are_open_since(leaver.pair, detach.at, @all)
-  claim result is not :earlier_terminal or may_be_taken(held.links, detach, leaver.pair.terminal)
-  claim result is not :same_as_oldest_attach or @oldest(leaver.pair) is not none
+  claim result is :this_terminal or are_open_since(pair, detach.at, @all)
+  claim result is not :earlier_terminal or may_be_taken(held.links, detach, pair.terminal)
+  claim result is not :same_as_oldest_attach or @oldest(pair) is not none
 
-  terminal = leaver.pair.terminal
-  if terminal != first_terminal and @was_attached(held, leaver, first_terminal, detach.at) {
+  first = Pair { ..pair, terminal: first_terminal }
+  if pair.terminal != first_terminal and @was_attached(first, detach.at) {
     return :earlier_terminal
   }
 
-  if replaces_unseen_terminal(held, terminal, detach.at) { return :this_or_unseen_terminal }
+  if replaces_unseen_terminal(held, pair.terminal, detach.at) { return :this_or_unseen_terminal }
 
-  oldest = @all[@oldest(leaver.pair) else return :this_terminal].link
+  oldest = @all[@oldest(pair) else return :this_terminal].link
   if oldest.start == detach.at and oldest.gap == :terminal_reused {
     :same_as_oldest_attach
   } else {
@@ -361,25 +363,9 @@ fn Attachments.whose_detach(
   }
 }
 
-// The leaver has an attachment open to that terminal from before that time.
-fn Attachments.was_attached(
-  self,
-  held: Holders,
-  leaver: Leaver,
-  terminal: LinkId,
-  at: Moment,
-) -> Bool {
-  open = @open.get(Pair { terminal, client: leaver.pair.client }) else return false
-  for position in open {
-    link = @all[position].link
-    if leaver.clients.first() is some(client) and is_left_over(held, link, held.links[client]) {
-      continue
-    }
-
-    return link.start < at
-  }
-
-  false
+// The pair has an attachment open from before that time.
+fn Attachments.was_attached(self, pair: Pair, at: Moment) -> Bool {
+  @oldest(pair) is some(oldest) and @all[oldest].link.start < at
 }
 
 fn replaces_unseen_terminal(held: Holders, terminal: LinkId, at: Moment) -> Bool {

@@ -193,6 +193,24 @@ spec fn has_no_leftovers(all: [Link], found: [Attachment], leaver: Leaver) -> Bo
       and (is_assumed(all[client]) or are_open_since(leaver.pair, all[client].start, found)))
 }
 
+proof fn only_first_has_leftovers(
+  all: [Link],
+  detach: Record,
+  found: [Attachment],
+  leaver: Leaver,
+  first_terminal: LinkId,
+) {
+  require take_turns(all), is_ready(all, detach, found, leaver.pair), is_leaver(all, detach, leaver)
+  require every each in found {
+    each.link.end is not none or each.link.gap != :start_not_logged
+  }
+
+  require first_terminal <= leaver.pair.terminal, is_at_terminal(all, detach, first_terminal)
+  require leaver.pair.terminal != first_terminal or has_no_leftovers(all, found, leaver)
+
+  claim has_no_leftovers(all, found, leaver)
+}
+
 // The detach has had its effect at that terminal, and has added nothing but a stand-in.
 spec fn applies_detach(
   all: [Link],
