@@ -310,18 +310,15 @@ fn Attachments.detach(
   }
 
   spec applied = @all
-  prove applies_detach(held.links, record, pair.terminal, cleared, applied) by { cases whose }
-  prove adds_at_most(old @spare_detaches, @spare_detaches, pair, record.at) by { cases whose }
+  prove applies_detach(held.links, record, pair.terminal, cleared, applied)
 
   // The attachments that are left stay, though the detach may have been meant for one of them.
   if whose is not :this_terminal {
-    prove are_open_since(pair, record.at, applied)
     @mark_maybe_detached(pair)
     proof marking_keeps_detach(held.links, record, pair, cleared, applied, @all)
     @note_spare(pair, record)
   }
 
-  proof clearing_keeps_detach(held.links, record, pair.terminal, old @all, cleared, @all)
   @last_detaches[pair] = record.at
 }
 

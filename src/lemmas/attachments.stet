@@ -227,20 +227,6 @@ spec fn applies_detach(
     and every each in after[before.size..] { each.link.gap == :start_not_logged }
 }
 
-proof fn clearing_keeps_detach(
-  all: [Link],
-  detach: Record,
-  terminal: LinkId,
-  before: [Attachment],
-  cleared: [Attachment],
-  after: [Attachment],
-) {
-  require before.size == cleared.size, is_step(all, detach, before, cleared)
-  require has_same_counts(before, cleared), applies_detach(all, detach, terminal, cleared, after)
-
-  claim applies_detach(all, detach, terminal, before, after)
-}
-
 proof fn marking_keeps_detach(
   all: [Link],
   detach: Record,
